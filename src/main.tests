@@ -1,0 +1,29 @@
+// These tests run the real main on a simulated machine.
+import server/scenarios { CommandResult, run_command }
+
+fn with_tool(scene: fn()) { scenarios.run(main, autostart: false, scene) }
+
+test "step walks forward, and back again" with scenarios {
+  with_tool(() => {
+    expect run_command("step 10 -7 -s 1,2 -n 3") == CommandResult { stdout: "14 -4\n16 0\n16 4\n" }
+    expect run_command("step 16 4 -s 1,2 -n 3 --back")
+      == CommandResult { stdout: "16 0\n14 -4\n10 -7\n" }
+  })
+}
+
+test "step stops at the edge of the range" with scenarios {
+  with_tool(() => {
+    expect run_command("step 2147483646 -1 -s 0,31 -n 5") == CommandResult {
+      exit_code: 1,
+      stdout: "2147483647 -1\n",
+      stderr: "harmonograph: step 2 leaves the 32-bit range\n",
+    }
+  })
+}
+
+test "a wrong command line exits with 2" with scenarios {
+  arguments = each("", "step 1 2", "step 2147483648 0 -s 1,1", "step 0 0 -s 1,32")
+  with_tool(() => {
+    expect run_command(arguments) is CommandResult { exit_code: 2, stdout: "", .. }
+  })
+}

@@ -1,0 +1,22 @@
+// A slow and obvious version of the spec, which tests compare the program with. It divides where
+// the program shifts, and calls none of the program's arithmetic.
+import ./oscillator { Pull, State, Tuning }
+
+pub fn tuned(text: Str) -> Tuning { Tuning.read(text) else panic("a test's tuning is valid") }
+
+fn halved(value: Int, times: Int) -> Int { value.floor_div(Int(2).pow(times)) }
+
+fn pulled(pull: Pull, value: Int) -> Int {
+  halved(value, pull.shift) + match pull.trim {
+    :plain => 0
+    :plus(finer) => halved(value, finer)
+    :minus(finer) => -halved(value, finer)
+  }
+}
+
+pub fn step(tuning: Tuning, state: State) -> State? {
+  x = Int(state.x) - pulled(tuning.on_x, state.y)
+  y = Int(state.y) + pulled(tuning.on_y, x)
+  if min(x, y) < -2_147_483_648 or max(x, y) > 2_147_483_647 { return none }
+  State { x: i32(x), y: i32(y) }
+}
