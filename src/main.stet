@@ -1,10 +1,19 @@
 import cli
 import io
+import ./orbit { Budget }
 import ./oscillator { State, Tuning }
 
 // Draws pendulum figures with shifts and additions, and hunts for ornaments that rounding makes.
 type Command =
-  | step(x: i32, y: i32, StepOptions)  // print the states that follow a starting point
+  | orbit(x: i32, y: i32, OrbitOptions)  // find the period of one starting point
+  | step(x: i32, y: i32, StepOptions)    // print the states that follow a starting point
+
+const default_budget = 1_000_000
+
+data OrbitOptions {
+  shifts: Tuning,                   // as for step
+  budget: Budget = default_budget,  // give up after this many steps
+}
 
 data StepOptions {
   shifts: Tuning,   // 2,3 is x -= y >> 2, y += x >> 3. 1+4 or 1-4 in place of a shift is two copies
@@ -13,9 +22,15 @@ data StepOptions {
 }
 
 Command is cli.Cli
+OrbitOptions is cli.Cli { shifts as "-s --shifts A,B", budget as "-b --budget STEPS" }
 StepOptions is cli.Cli { shifts as "-s --shifts A,B", count as "-n --count N" }
 
 type LeftRange { steps: Int }
+
+fn run_orbit(start: State, options: OrbitOptions) {
+  fate = orbit.fate_of(options.shifts, start, options.budget)
+  Console.print("{fate}")
+}
 
 fn run_step(start: State, options: StepOptions) {
   var state = start
@@ -29,6 +44,7 @@ fn run_step(start: State, options: StepOptions) {
 fn main() -> u8 {
   command = cli.read<Command>("harmonograph") catch e { return cli.report(e) }
   match command {
+    :orbit(x, y, options) => run_orbit(State { x, y }, options)
     :step(x, y, options) => run_step(State { x, y }, options) catch e {
       return io.report(1, "harmonograph: step {e.steps} leaves the 32-bit range")
     }

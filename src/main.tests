@@ -21,8 +21,19 @@ test "step stops at the edge of the range" with scenarios {
   })
 }
 
+test "orbit reports a period, or why there is none" with scenarios {
+  with_tool(() => {
+    expect run_command("orbit 5 0 -s 0,0") == CommandResult { stdout: "period 6\n" }
+    expect run_command("orbit 5 0 -s 0,0 --budget 5")
+      == CommandResult { stdout: "unresolved: no return within 5 steps\n" }
+    expect run_command("orbit -2147483648 0 -s 0,0")
+      == CommandResult { stdout: "unresolved: step 3 leaves the 32-bit range\n" }
+  })
+}
+
 test "a wrong command line exits with 2" with scenarios {
-  arguments = each("", "step 1 2", "step 2147483648 0 -s 1,1", "step 0 0 -s 1,32")
+  arguments =
+    each("", "step 1 2", "step 2147483648 0 -s 1,1", "step 0 0 -s 1,32", "orbit 0 0 -s 1,1 -b 0")
   with_tool(() => {
     expect run_command(arguments) is CommandResult { exit_code: 2, stdout: "", .. }
   })

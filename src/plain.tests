@@ -1,5 +1,6 @@
 // A slow and obvious version of the spec, which tests compare the program with. It divides where
 // the program shifts, and calls none of the program's arithmetic.
+import ./orbit { Fate }
 import ./oscillator { Pull, State, Tuning }
 
 pub fn tuned(text: Str) -> Tuning { Tuning.read(text) else panic("a test's tuning is valid") }
@@ -19,4 +20,15 @@ pub fn step(tuning: Tuning, state: State) -> State? {
   y = Int(state.y) + pulled(tuning.on_y, x)
   if min(x, y) < -2_147_483_648 or max(x, y) > 2_147_483_647 { return none }
   State { x: i32(x), y: i32(y) }
+}
+
+pub fn fate(tuning: Tuning, start: State, budget: Int) -> Fate {
+  var state = start, steps = 0
+  while steps == 0 or state != start {
+    if steps == budget { return :over_budget(steps) }
+    steps += 1
+    state = step(tuning, state) else return :out_of_range(steps)
+  }
+
+  :closed(steps)
 }
