@@ -1,14 +1,23 @@
 import cli
 import io
+import ./hunt
 import ./orbit { Budget }
 import ./oscillator { State, Tuning }
+import ./window { Radius }
 
 // Draws pendulum figures with shifts and additions, and hunts for ornaments that rounding makes.
 type Command =
+  | hunt(HuntOptions)                    // search tiny amplitudes for ornaments
   | orbit(x: i32, y: i32, OrbitOptions)  // find the period of one starting point
   | step(x: i32, y: i32, StepOptions)    // print the states that follow a starting point
 
 const default_budget = 1_000_000
+
+data HuntOptions {
+  shifts: List<Tuning>,  // as for step, and may be repeated. Without it, a catalog is searched
+  radius: Radius = 32,  // start from every x and y from -N to N
+  budget: Budget = default_budget,  // give up on an orbit after this many steps
+}
 
 data OrbitOptions {
   shifts: Tuning,                   // as for step
@@ -22,10 +31,21 @@ data StepOptions {
 }
 
 Command is cli.Cli
+
+HuntOptions is cli.Cli {
+  shifts as "-s --shifts A,B", radius as "-r --radius N", budget as "-b --budget STEPS"
+}
+
 OrbitOptions is cli.Cli { shifts as "-s --shifts A,B", budget as "-b --budget STEPS" }
 StepOptions is cli.Cli { shifts as "-s --shifts A,B", count as "-n --count N" }
 
 type LeftRange { steps: Int }
+
+fn run_hunt(options: HuntOptions) {
+  tunings = if options.shifts.is_empty() { hunt.catalog() } else { Set.of(options.shifts).keys() }
+  findings = hunt.hunt(tunings, options.radius, options.budget)
+  Console.print(findings.summary())
+}
 
 fn run_orbit(start: State, options: OrbitOptions) {
   fate = orbit.fate_of(options.shifts, start, options.budget)
@@ -44,6 +64,7 @@ fn run_step(start: State, options: StepOptions) {
 fn main() -> u8 {
   command = cli.read<Command>("harmonograph") catch e { return cli.report(e) }
   match command {
+    :hunt(options) => run_hunt(options)
     :orbit(x, y, options) => run_orbit(State { x, y }, options)
     :step(x, y, options) => run_step(State { x, y }, options) catch e {
       return io.report(1, "harmonograph: step {e.steps} leaves the 32-bit range")

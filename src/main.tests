@@ -31,9 +31,31 @@ test "orbit reports a period, or why there is none" with scenarios {
   })
 }
 
+test "hunt adds up its tunings, and counts a repeated one once" with scenarios {
+  summary = """
+    tunings            2
+    starting points    18
+    steps              22
+    closed orbits      5
+    longest period     1
+    unresolved starts  13
+      such as orbit -1 -1 -s 0,0 (unresolved: no return within 3 steps)
+
+    """
+  with_tool(() => {
+    expect run_command("hunt -s 0,0 -s 4,4 -s 0,0 -r 1 -b 3") == CommandResult { stdout: summary }
+  })
+}
+
 test "a wrong command line exits with 2" with scenarios {
-  arguments =
-    each("", "step 1 2", "step 2147483648 0 -s 1,1", "step 0 0 -s 1,32", "orbit 0 0 -s 1,1 -b 0")
+  arguments = each(
+    "",
+    "step 1 2",
+    "step 2147483648 0 -s 1,1",
+    "step 0 0 -s 1,32",
+    "orbit 0 0 -s 1,1 -b 0",
+    "hunt -r -1",
+  )
   with_tool(() => {
     expect run_command(arguments) is CommandResult { exit_code: 2, stdout: "", .. }
   })
