@@ -1,17 +1,23 @@
 import cli
 import io
+import ./braille
 import ./hunt
 import ./orbit { Budget }
 import ./oscillator { State, Tuning }
+import ./portrait
+import ./survey { ClosedOrbit }
 import ./window { Radius }
 
 // Draws pendulum figures with shifts and additions, and hunts for ornaments that rounding makes.
 type Command =
   | hunt(HuntOptions)                    // search tiny amplitudes for ornaments
-  | orbit(x: i32, y: i32, OrbitOptions)  // find the period of one starting point
+  | orbit(x: i32, y: i32, OrbitOptions)  // find the period of one starting point, and draw it
   | step(x: i32, y: i32, StepOptions)    // print the states that follow a starting point
 
 const default_budget = 1_000_000
+const default_dots = 128
+
+type Side = Int where 8 <= it <= 8192
 
 data HuntOptions {
   shifts: List<Tuning>,  // as for step, and may be repeated. Without it, a catalog is searched
@@ -22,6 +28,7 @@ data HuntOptions {
 data OrbitOptions {
   shifts: Tuning,                   // as for step
   budget: Budget = default_budget,  // give up after this many steps
+  size: Side?,                      // the picture's width and height
 }
 
 data StepOptions {
@@ -41,6 +48,13 @@ StepOptions is cli.Cli { shifts as "-s --shifts A,B", count as "-n --count N" }
 
 type LeftRange { steps: Int }
 
+// The side of the largest Braille picture that fits the terminal, with a few lines to spare.
+fn fitting_dots() -> Size {
+  if not Terminal.is_terminal(:output) { return default_dots }
+  :ok(columns, rows) = Terminal.size(:output) else return default_dots
+  Side.of(min(2 * columns, 4 * (rows - 3))) else default_dots
+}
+
 fn run_hunt(options: HuntOptions) {
   tunings = if options.shifts.is_empty() { hunt.catalog() } else { Set.of(options.shifts).keys() }
   findings = hunt.hunt(tunings, options.radius, options.budget)
@@ -50,6 +64,9 @@ fn run_hunt(options: HuntOptions) {
 fn run_orbit(start: State, options: OrbitOptions) {
   fate = orbit.fate_of(options.shifts, start, options.budget)
   Console.print("{fate}")
+  :closed(period) = fate else return
+  closed = ClosedOrbit { tuning: options.shifts, start, period }
+  Console.print(braille.render(portrait.draw(closed, options.size else fitting_dots())))
 }
 
 fn run_step(start: State, options: StepOptions) {

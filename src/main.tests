@@ -3,6 +3,13 @@ import server/scenarios { CommandResult, run_command }
 
 fn with_tool(scene: fn()) { scenarios.run(main, autostart: false, scene) }
 
+// What a command prints, with blank Braille cells as periods.
+fn drawn(arguments: Str) -> Text {
+  outcome = run_command(arguments)
+  expect outcome.exit_code == 0
+  outcome.stdout.replace("\u{2800}", ".")
+}
+
 test "step walks forward, and back again" with scenarios {
   with_tool(() => {
     expect run_command("step 10 -7 -s 1,2 -n 3") == CommandResult { stdout: "14 -4\n16 0\n16 4\n" }
@@ -23,7 +30,7 @@ test "step stops at the edge of the range" with scenarios {
 
 test "orbit reports a period, or why there is none" with scenarios {
   with_tool(() => {
-    expect run_command("orbit 5 0 -s 0,0") == CommandResult { stdout: "period 6\n" }
+    expect drawn("orbit 5 0 -s 0,0 --size 8") == "period 6\n.⠂⠐.\n⠁⠄⠠⠈\n"
     expect run_command("orbit 5 0 -s 0,0 --budget 5")
       == CommandResult { stdout: "unresolved: no return within 5 steps\n" }
     expect run_command("orbit -2147483648 0 -s 0,0")

@@ -1,0 +1,42 @@
+// Without rounding, an oscillator would trace a tilted ellipse. A lens maps those ellipses to
+// circles around the origin, so that whatever isn't round is the work of rounding. It keeps areas,
+// so neighbouring states stay about 1 apart. It's only for looking at states, and never moves one.
+import ./canvas { Point }
+import ./oscillator { Pull, State, Tuning }
+
+pub type Lens { rest: Point, stretch: F64, shear: F64 }
+
+// On average, a pull turns v into gain * v - loss.
+type Average { gain: F64, loss: F64 }
+
+fn average(pull: Pull) -> Average {
+  gain = F64(0.5).powi(pull.shift)
+  (sign, finer_gain) = match pull.trim {
+    :plain => (0.0, 0.0)
+    :plus(finer) => (1.0, F64(0.5).powi(finer))
+    :minus(finer) => (-1.0, F64(0.5).powi(finer))
+  }
+
+  Average {
+    gain: gain + sign * finer_gain,
+    loss: (1.0 - gain) / 2.0 + sign * (1.0 - finer_gain) / 2.0,
+  }
+}
+
+// With gains a and b, an exact step keeps b·x² - a·b·x·y + a·y² the same. Gains are above 0 and at
+// most 1.5, so that's always an ellipse.
+pub fn Lens.new(tuning: Tuning) -> Lens {
+  a = average(tuning.on_x)
+  b = average(tuning.on_y)
+  Lens {
+    rest: Point { x: b.loss / b.gain, y: a.loss / a.gain },
+    stretch: (b.gain / (a.gain * (1.0 - a.gain * b.gain / 4.0))).sqrt().sqrt(),
+    shear: a.gain / 2.0,
+  }
+}
+
+pub inline fn Lens.view(self, state: State) -> Point {
+  x = F64(state.x) - @rest.x
+  y = F64(state.y) - @rest.y
+  Point { x: (x - @shear * y) * @stretch, y: y / @stretch }
+}

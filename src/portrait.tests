@@ -1,0 +1,21 @@
+import ./oscillator { State }
+import ./plain { tuned }
+
+fn total_ink(sheet: Canvas) -> F32 {
+  var total: F32 = 0.0
+  for y in 0..sheet.height {
+    for pixel in sheet.row(y) { total += pixel.ink }
+  }
+
+  total
+}
+
+test "every state of an orbit lands on the sheet" {
+  closed = ClosedOrbit { tuning: tuned("0+2,1-5"), start: State { x: 30, y: 0 }, period: 420 }
+  expect total_ink(draw(closed, each(8, 33, 64))) == 420.0
+}
+
+test "a point that never moves is drawn in the middle" {
+  sheet = draw(ClosedOrbit { tuning: tuned("31,31"), start: State { x: 5, y: 5 }, period: 1 }, 9)
+  expect sheet.row(4)[4].ink == 1.0 and sheet.row(0)[0].ink == 0.0
+}
