@@ -1,9 +1,11 @@
 import cli
 import io
 import ./braille
+import ./canvas { Canvas }
 import ./hunt
 import ./orbit { Budget }
 import ./oscillator { State, Tuning }
+import ./palette
 import ./portrait
 import ./survey { ClosedOrbit }
 import ./window { Radius }
@@ -16,6 +18,7 @@ type Command =
 
 const default_budget = 1_000_000
 const default_dots = 128
+const default_pixels = 1200
 
 type Side = Int where 8 <= it <= 8192
 
@@ -28,6 +31,7 @@ data HuntOptions {
 data OrbitOptions {
   shifts: Tuning,                   // as for step
   budget: Budget = default_budget,  // give up after this many steps
+  out: cli.File?,                   // save a PNG, in place of drawing in the terminal
   size: Side?,                      // the picture's width and height
 }
 
@@ -43,7 +47,10 @@ HuntOptions is cli.Cli {
   shifts as "-s --shifts A,B", radius as "-r --radius N", budget as "-b --budget STEPS"
 }
 
-OrbitOptions is cli.Cli { shifts as "-s --shifts A,B", budget as "-b --budget STEPS" }
+OrbitOptions is cli.Cli {
+  shifts as "-s --shifts A,B", budget as "-b --budget STEPS", out as "-o --out FILE"
+}
+
 StepOptions is cli.Cli { shifts as "-s --shifts A,B", count as "-n --count N" }
 
 type LeftRange { steps: Int }
@@ -53,6 +60,18 @@ fn fitting_dots() -> Size {
   if not Terminal.is_terminal(:output) { return default_dots }
   :ok(columns, rows) = Terminal.size(:output) else return default_dots
   Side.of(min(2 * columns, 4 * (rows - 3))) else default_dots
+}
+
+fn default_side(out: Path?) -> Size {
+  if out is none { fitting_dots() } else { default_pixels }
+}
+
+fn show(sheet: Canvas, out: Path?) {
+  if out is some(file) {
+    io.save(file, palette.to_png(sheet))
+  } else {
+    Console.print(braille.render(sheet))
+  }
 }
 
 fn run_hunt(options: HuntOptions) {
@@ -66,7 +85,8 @@ fn run_orbit(start: State, options: OrbitOptions) {
   Console.print("{fate}")
   :closed(period) = fate else return
   closed = ClosedOrbit { tuning: options.shifts, start, period }
-  Console.print(braille.render(portrait.draw(closed, options.size else fitting_dots())))
+  out = options.out?.path()
+  show(portrait.draw(closed, options.size else default_side(out)), out)
 }
 
 fn run_step(start: State, options: StepOptions) {
@@ -78,13 +98,20 @@ fn run_step(start: State, options: StepOptions) {
   }
 }
 
-fn main() -> u8 {
-  command = cli.read<Command>("harmonograph") catch e { return cli.report(e) }
+fn run(command: Command) {
   match command {
     :hunt(options) => run_hunt(options)
     :orbit(x, y, options) => run_orbit(State { x, y }, options)
-    :step(x, y, options) => run_step(State { x, y }, options) catch e {
-      return io.report(1, "harmonograph: step {e.steps} leaves the 32-bit range")
+    :step(x, y, options) => run_step(State { x, y }, options)
+  }
+}
+
+fn main() -> u8 {
+  command = cli.read<Command>("harmonograph") catch e { return cli.report(e) }
+  run(command) catch e {
+    return match e {
+      LeftRange(left) => io.report(1, "harmonograph: step {left.steps} leaves the 32-bit range")
+      io.Error(reason) => io.report(1, "harmonograph: {reason}")
     }
   }
 

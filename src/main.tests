@@ -1,5 +1,5 @@
 // These tests run the real main on a simulated machine.
-import server/scenarios { CommandResult, run_command }
+import server/scenarios { CommandResult, read_file_bytes, run_command }
 
 fn with_tool(scene: fn()) { scenarios.run(main, autostart: false, scene) }
 
@@ -35,6 +35,30 @@ test "orbit reports a period, or why there is none" with scenarios {
       == CommandResult { stdout: "unresolved: no return within 5 steps\n" }
     expect run_command("orbit -2147483648 0 -s 0,0")
       == CommandResult { stdout: "unresolved: step 3 leaves the 32-bit range\n" }
+  })
+}
+
+// The width and height in a saved PNG's header.
+fn png_size(name: Str) -> (u32, u32)? {
+  file = try read_file_bytes(name)
+  expect file[1..4] == "PNG"
+  (try file.be32(16), try file.be32(20))
+}
+
+test "orbit saves a closed orbit, and nothing for an unresolved one" with scenarios {
+  with_tool(() => {
+    expect run_command("orbit 5 0 -s 0,0 -o a.png --size 20")
+      == CommandResult { stdout: "period 6\n" }
+    expect png_size("a.png") == (20, 20)
+    expect run_command("orbit 5 0 -s 0,0 -o b.png -b 5").exit_code == 0
+    expect png_size("b.png") is none
+  })
+}
+
+test "a picture that can't be saved exits with 1" with scenarios {
+  with_tool(() => {
+    outcome = run_command("orbit 5 0 -s 0,0 -o missing/a.png --size 20")
+    expect outcome.exit_code == 1 and outcome.stderr.contains("no such file or folder")
   })
 }
 
