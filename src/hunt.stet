@@ -1,8 +1,10 @@
-// Surveys several tunings on all cores, and reports on them together.
+// Surveys several tunings on all cores, and picks the best ornaments.
 import parallel
+import ./lace
+import ./lens { Lens }
 import ./orbit { Budget }
 import ./oscillator { Pull, Tuning }
-import ./survey { Tally }
+import ./survey { ClosedOrbit, Tally }
 import ./window { Radius }
 
 // The tunings to search if the user names none. Strong pulls turn a state by a large angle in each
@@ -26,15 +28,47 @@ pub fn catalog() -> List<Tuning> {
   tunings
 }
 
-pub data Findings { tunings: Size, tally: Tally }
+pub data Ornament { orbit: ClosedOrbit, score: Int }
+pub data Findings { tunings: Size, tally: Tally, best: List<Ornament> }
 
-pub fn hunt(tunings: [Tuning], radius: Radius, budget: Budget) -> Findings {
-  var tally = Tally {}
-  for one in parallel.map(tunings, tuning => survey.survey(tuning, radius, budget, _ => {})) {
-    tally.add(one)
+// Keeps the highest scores in order, and the earlier of two that tie. Many orbits have a mirror
+// image, so only one ornament of each period is kept.
+fn offer(edit best: List<Ornament>, ornament: Ornament, top: Size) {
+  if best.size == top and not (best.last() is some(last) and last.score < ornament.score) { return }
+  if best.find_where(kept => kept.orbit.period == ornament.orbit.period) is some(twin) {
+    if best[twin].score >= ornament.score { return }
+    _ = best.remove(twin)
   }
 
-  Findings { tunings: tunings.size, tally }
+  best.insert(best.partition_point(kept => kept.score >= ornament.score), ornament)
+  best.truncate(top)
+}
+
+fn hunt_one(tuning: Tuning, radius: Radius, budget: Budget, top: Size) -> Findings {
+  lens = Lens(tuning)
+  var best = List<Ornament>()
+  tally = survey.survey(tuning, radius, budget, (orbit, trail) => {
+    offer(edit best, Ornament { orbit, score: lace.score(lens, trail) }, top)
+  })
+
+  Findings { tunings: 1, tally, best }
+}
+
+// One tuning's ornaments look alike, so every tuning's best comes before any tuning's second best.
+pub fn hunt(tunings: [Tuning], radius: Radius, budget: Budget, top: Size) -> Findings {
+  var tally = Tally {}, placed = List<(Int, Ornament)>()
+  for one in parallel.map(tunings, tuning => hunt_one(tuning, radius, budget, top)) {
+    tally.add(one.tally)
+    for place, ornament in one.best { placed.push((place, ornament)) }
+  }
+
+  placed.sort_by(((place, ornament)) => (place, -ornament.score))
+  Findings { tunings: tunings.size, tally, best: placed.first_items(top).map(pair => pair.1) }
+}
+
+// Ends with the command that draws the ornament by itself.
+pub fn Ornament.caption(self, rank: Int) -> Text {
+  "{rank}. score {@score}, period {@orbit.period}: orbit {@orbit.start} -s {@orbit.tuning}"
 }
 
 pub fn Findings.summary(self) -> Text {

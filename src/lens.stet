@@ -40,3 +40,22 @@ pub inline fn Lens.view(self, state: State) -> Point {
   y = F64(state.y) - @rest.y
   Point { x: (x - @shear * y) * @stretch, y: y / @stretch }
 }
+
+// The space between two circles around the origin. It holds nothing until it includes a point.
+pub type Band { least_squared: F64, most_squared: F64 }
+
+pub fn Band.new() -> Band { Band { least_squared: F64.infinity(), most_squared: 0.0 } }
+
+pub inline fn Band.include(edit self, point: Point) {
+  squared = point.x * point.x + point.y * point.y
+  if squared < @least_squared { @least_squared = squared }
+  if squared > @most_squared { @most_squared = squared }
+}
+
+pub fn Band.inner(self) -> F64 { @least_squared.sqrt() }
+pub fn Band.outer(self) -> F64 { @most_squared.sqrt() }
+
+// How far out one of the band's points is, from 0 to 1. A thin band counts as one state wide.
+pub fn Band.share(self, point: Point) -> F64 {
+  (point.distance_to(Point { x: 0.0, y: 0.0 }) - @inner()) / max(@outer() - @inner(), 1.0)
+}

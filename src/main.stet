@@ -23,9 +23,12 @@ const default_pixels = 1200
 type Side = Int where 8 <= it <= 8192
 
 data HuntOptions {
-  shifts: List<Tuning>,  // as for step, and may be repeated. Without it, a catalog is searched
-  radius: Radius = 32,  // start from every x and y from -N to N
+  shifts: List<Tuning>,             // as for step. Repeat it, or leave it out for a catalog
+  radius: Radius = 32,              // start from every x and y from -N to N
   budget: Budget = default_budget,  // give up on an orbit after this many steps
+  top: Size = 9,                    // how many ornaments to show
+  out: cli.File?,                   // save them together as a PNG
+  size: Side?,                      // the picture's width
 }
 
 data OrbitOptions {
@@ -44,7 +47,11 @@ data StepOptions {
 Command is cli.Cli
 
 HuntOptions is cli.Cli {
-  shifts as "-s --shifts A,B", radius as "-r --radius N", budget as "-b --budget STEPS"
+  shifts as "-s --shifts A,B",
+  radius as "-r --radius N",
+  budget as "-b --budget STEPS",
+  top as "-n --top N",
+  out as "-o --out FILE"
 }
 
 OrbitOptions is cli.Cli {
@@ -76,8 +83,21 @@ fn show(sheet: Canvas, out: Path?) {
 
 fn run_hunt(options: HuntOptions) {
   tunings = if options.shifts.is_empty() { hunt.catalog() } else { Set.of(options.shifts).keys() }
-  findings = hunt.hunt(tunings, options.radius, options.budget)
+  findings = hunt.hunt(tunings, options.radius, options.budget, options.top)
   Console.print(findings.summary())
+  if findings.best.is_empty() { return }
+
+  out = options.out?.path()
+  side = options.size else default_side(out)
+  Console.print("")
+  for index, ornament in findings.best {
+    Console.print(ornament.caption(index + 1))
+    if out is none { show(portrait.draw(ornament.orbit, side), none) }
+  }
+
+  if out is not none {
+    show(portrait.gallery(findings.best.map(one => one.orbit), side), out)
+  }
 }
 
 fn run_orbit(start: State, options: OrbitOptions) {

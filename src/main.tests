@@ -74,7 +74,30 @@ test "hunt adds up its tunings, and counts a repeated one once" with scenarios {
 
     """
   with_tool(() => {
-    expect run_command("hunt -s 0,0 -s 4,4 -s 0,0 -r 1 -b 3") == CommandResult { stdout: summary }
+    expect run_command("hunt -s 0,0 -s 4,4 -s 0,0 -r 1 -b 3 -n 0")
+      == CommandResult { stdout: summary }
+  })
+}
+
+test "each caption of a hunt ends with a command that finds the same period" with scenarios {
+  with_tool(() => {
+    printed = drawn("hunt -s 0+2,1-5 -s 0-4,0+4 -r 6 -n 3 --size 8")
+    captions = printed.lines().filter(line => line.contains(". score "))
+    expect captions.size == 3
+    for caption in captions {
+      (facts, some(command)) = caption.cut_text(": ") else panic("a caption has a command")
+      (period, some(picture)) = drawn("{command} --size 8").cut('\n') else panic("it has a picture")
+      expect facts.ends_with(", {period}") and printed.contains("{caption}\n{picture}")
+    }
+  })
+}
+
+test "hunt saves a gallery, unless there is nothing to show" with scenarios {
+  with_tool(() => {
+    expect run_command("hunt -s 1,2 -r 6 -n 5 -o a.png --size 30").exit_code == 0
+    expect png_size("a.png") == (30, 20)
+    expect run_command("hunt -s 1,2 -r 6 -n 0 -o b.png").exit_code == 0
+    expect png_size("b.png") is none
   })
 }
 

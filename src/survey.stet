@@ -28,10 +28,21 @@ pub fn Tally.add(edit self, other: Tally) {
 type Walk { fate: Fate?, steps: Int, new_starts: Int }
 type AlreadyVisited {}
 
+// How many of an orbit's states are kept for judging it, so that a large budget takes no more
+// memory.
+const longest_trail = 1 << 20
+
 // Orbits never merge, so a walk that meets a visited state is on the same orbit as the walk that
 // marked it. That one can't have closed, or it would have marked this start too. So this start is
 // unresolved as well, and needn't use up another budget to show it.
-fn walk(tuning: Tuning, start: State, budget: Budget, edit visited: Window) -> Walk {
+fn walk(
+  tuning: Tuning,
+  start: State,
+  budget: Budget,
+  edit visited: Window,
+  edit trail: List<State>,
+) -> Walk {
+  trail.clear()
   var steps = 0, new_starts = 0
   fate = orbit.follow(tuning, start, budget, state => {
     match visited.visit(state) {
@@ -40,6 +51,7 @@ fn walk(tuning: Tuning, start: State, budget: Budget, edit visited: Window) -> W
       :outside => {}
     }
 
+    if steps < longest_trail { trail.push(state) }
     steps += 1
   }) catch _ {
     return Walk { fate: none, steps, new_starts }
@@ -48,17 +60,22 @@ fn walk(tuning: Tuning, start: State, budget: Budget, edit visited: Window) -> W
   Walk { fate, steps, new_starts }
 }
 
-// Calls `found` once for each closed orbit that passes through the window.
-pub fn survey(tuning: Tuning, radius: Radius, budget: Budget, found: fn(ClosedOrbit)) -> Tally {
-  var visited = Window(radius), tally = Tally {}
+// Calls `found` once for each closed orbit that passes through the window, with its trail.
+pub fn survey(
+  tuning: Tuning,
+  radius: Radius,
+  budget: Budget,
+  found: fn(ClosedOrbit, [State]),
+) -> Tally {
+  var visited = Window(radius), trail = List<State>(), tally = Tally {}
   while visited.first_unvisited() is some(start) {
-    walked = walk(tuning, start, budget, edit visited)
+    walked = walk(tuning, start, budget, edit visited, edit trail)
     tally.steps += walked.steps
     if walked.fate is some(:closed(period)) {
       tally.closed_orbits += 1
       tally.closed_starts += walked.new_starts
       tally.longest_period = max(tally.longest_period, period)
-      found(ClosedOrbit { tuning, start, period })
+      found(ClosedOrbit { tuning, start, period }, trail)
     } else {
       tally.unresolved_starts += walked.new_starts
       if tally.first_unresolved is none and walked.fate is some(fate) {

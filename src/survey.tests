@@ -34,7 +34,14 @@ fn check_against_plain_stepping(tuning: Tuning, radius: Radius, budget: Budget) 
   }
 
   var found = List<ClosedOrbit>()
-  tally = survey(tuning, radius, budget, one => found.push(one))
+  tally = survey(tuning, radius, budget, (one, trail) => {
+    found.push(one)
+    expect trail.size == one.period and trail[0] == one.start
+    for index, state in trail {
+      expect plain.step(tuning, state) == trail[(index + 1) % trail.size]
+    }
+  })
+
   expect found == closed
   expect tally == Tally {
     closed_orbits: closed.size,
@@ -75,19 +82,19 @@ test "an orbit whose period equals the budget is closed" {
 }
 
 test "a walk stops where it meets an unresolved one" {
-  tally = survey(tuned("0,0"), 1, 1, _ => {})
+  tally = survey(tuned("0,0"), 1, 1, (_, _) => {})
   expect tally.unresolved_starts == 8 and tally.steps == 9
 
-  var visited = Window(1)
-  _ = walk(tuned("0,0"), State { x: 1, y: 1 }, 2, edit visited)
-  expect walk(tuned("0,0"), State { x: 1, y: 0 }, 2, edit visited)
+  var visited = Window(1), trail = List<State>()
+  _ = walk(tuned("0,0"), State { x: 1, y: 1 }, 2, edit visited, edit trail)
+  expect walk(tuned("0,0"), State { x: 1, y: 0 }, 2, edit visited, edit trail)
     == Walk { fate: none, steps: 1, new_starts: 1 }
 }
 
 test "an orbit that leaves the range is unresolved" {
   // Nothing raises y at this shift, so x grows until it doesn't fit.
   tuning = tuned("0,31")
-  var visited = Window(0)
-  walked = walk(tuning, State { x: 0, y: -32_767 }, 1_000_000, edit visited)
+  var visited = Window(0), trail = List<State>()
+  walked = walk(tuning, State { x: 0, y: -32_767 }, 1_000_000, edit visited, edit trail)
   expect walked == Walk { fate: :out_of_range(65_539), steps: 65_539, new_starts: 0 }
 }

@@ -1,0 +1,83 @@
+// Scores how lacy an orbit looks.
+//
+// Through a lens, an orbit lies in a band between two circles. A plain ring has no band to speak
+// of, and a blur fills its band evenly. An ornament has holes, spikes or petals there. So the score
+// is the length of the shore between ink and open space within the band, on a coarse grid.
+import ./lens { Band, Lens }
+import ./oscillator { State }
+
+// One word for each row, with bit n for column n.
+type Grid = [u64; 64]
+
+const middle = 32.0
+const cells_in_radius = 30.0
+
+// In states. A finer grid would take the gaps between neighbouring states for holes.
+const least_cell = 2.0
+
+// The cells of a row whose centres are within this many cells of the middle.
+fn disc_row(row: Int, radius: F64) -> u64 {
+  height = F64(row) + 0.5 - middle
+  if height.abs() >= radius { return 0 }
+  half = (radius * radius - height * height).sqrt().round().to_int_clamped(0, 31)
+  ((u64(1) << (2 * half)) - 1) << (32 - half)
+}
+
+fn inked_cells(lens: Lens, states: [State], cell: F64) -> Grid {
+  var inked = [u64(0); 64]
+  scale = 1.0 / cell
+  for state in states {
+    point = lens.view(state)
+    row = (middle + point.y * scale).to_int_clamped(0, 63)
+    inked[row] |= u64(1) << (middle + point.x * scale).to_int_clamped(0, 63)
+  }
+
+  inked
+}
+
+// A cell is open if it's part of an empty 2 by 2 block in the band, which a chance gap seldom is.
+fn open_cells(inked: Grid, inner: F64, outer: F64) -> Grid {
+  var open = [u64(0); 64], empty_above = u64(0)
+  for row in 1..64 {
+    empty = disc_row(row, outer) & ~disc_row(row, inner) & ~inked[row]
+    tall = empty & empty_above
+    corners = tall & (tall >> 1)
+    blocks = corners | (corners << 1)
+    open[row - 1] |= blocks
+    open[row] |= blocks
+    empty_above = empty
+  }
+
+  open
+}
+
+// Drops the cells that touch no other. Scattered specks have a long shore, but no shape.
+fn without_dust(inked: Grid) -> Grid {
+  var kept = [u64(0); 64]
+  for row in 1..63 {
+    above_or_below = inked[row - 1] | inked[row + 1]
+    near = above_or_below | inked[row]
+    kept[row] = inked[row] & (above_or_below | (near <<% 1) | (near >> 1))
+  }
+
+  kept
+}
+
+pub fn score(lens: Lens, states: [State]) -> Int {
+  var band = Band()
+  for state in states { band.include(lens.view(state)) }
+  cell = max(least_cell, band.outer() / cells_in_radius)
+  if band.outer() - band.inner() < 2.0 * cell { return 0 }
+
+  inked = inked_cells(lens, states, cell)
+  open = open_cells(inked, band.inner() / cell, band.outer() / cell)
+  lines = without_dust(inked)
+  var shore = 0
+  for row in 1..63 {
+    for beside in [lines[row - 1], lines[row + 1], lines[row] <<% 1, lines[row] >> 1] {
+      shore += (open[row] & beside).count_ones()
+    }
+  }
+
+  shore
+}
