@@ -3,13 +3,17 @@ import ./canvas { Canvas }
 
 const blank = 0x2800
 const dot_bits = [[0x01, 0x08], [0x02, 0x10], [0x04, 0x20], [0x40, 0x80]]
-const least_ink: F32 = 0.5
+
+// Half a mark of ink always shows. Less is dithered, with a 4 by 4 Bayer matrix.
+const dither = [[1, 9, 3, 11], [13, 5, 15, 7], [4, 12, 2, 10], [16, 8, 14, 6]]
+
+fn least_ink(x: Int, y: Int) -> F32 { F32(dither[y % 4][x % 4]) / 32.0 }
 
 fn cell(sheet: Canvas, left: Int, top: Int) -> Char {
   var code = blank
   for y in top..min(top + 4, sheet.height) {
     for x in left..min(left + 2, sheet.width) {
-      if sheet.row(y)[x].ink >= least_ink { code |= dot_bits[y - top][x - left] }
+      if sheet.row(y)[x].ink >= least_ink(x, y) { code |= dot_bits[y - top][x - left] }
     }
   }
 

@@ -51,6 +51,39 @@ pub fn Canvas.dot(edit self, centre: Point, radius: F64, shade: F64) {
   }
 }
 
+// Shares ink among the four pixels nearest to a point.
+fn Canvas.spot(edit self, point: Point, ink: F64, shade: F64) {
+  left = whole_part(point.x - 0.5)
+  top = whole_part(point.y - 0.5)
+  right_share = point.x - 0.5 - F64(left)
+  lower_share = point.y - 0.5 - F64(top)
+  for (y, row_ink) in [(top, ink * (1.0 - lower_share)), (top + 1, ink * lower_share)] {
+    @add_ink(left, y, row_ink * (1.0 - right_share), shade)
+    @add_ink(left + 1, y, row_ink * right_share, shade)
+  }
+}
+
+// Spreads ink equal to the line's area, in spots at most half a pixel apart. So a line that's
+// thinner than a pixel is faint, and the joints between short lines don't show.
+pub fn Canvas.line(edit self, from: Point, to: Point, width: F64, shade: F64) {
+  length = from.distance_to(to)
+  if length == 0.0 { return }
+
+  spots = whole_part(2.0 * length) + 1
+  strands = whole_part(2.0 * width) + 1
+  ink = length * width / F64(spots * strands)
+  (dx, dy) = (to.x - from.x, to.y - from.y)
+  for spot in 0..spots {
+    along = (F64(spot) + 0.5) / F64(spots)
+    for strand in 0..strands {
+      across = ((F64(strand) + 0.5) / F64(strands) - 0.5) * width / length
+      x = from.x + along * dx - across * dy
+      y = from.y + along * dy + across * dx
+      @spot(Point { x, y }, ink, shade)
+    }
+  }
+}
+
 pub fn Point.distance_to(self, other: Point) -> F64 {
   ((@x - other.x).powi(2) + (@y - other.y).powi(2)).sqrt()
 }

@@ -1,3 +1,5 @@
+import ./plain { total_ink }
+
 fn inks(canvas: Canvas) -> List<F32> { canvas.pixels.map(pixel => pixel.ink) }
 
 test "a small dot fills just its pixel" {
@@ -25,4 +27,16 @@ test "a frame centres a figure, keeps its proportions and turns y over" {
   frame = bounds.frame(100, 1.0)
   expect frame.place(Point { x: 10.0, y: 0.0 }) == Point { x: 5.0, y: 60.0 }
   expect frame.place(Point { x: 100.0, y: 20.0 }) == Point { x: 95.0, y: 40.0 }
+}
+
+test "a line leaves ink equal to its area, however it's cut up" {
+  var canvas = Canvas(16, 16)
+  (pieces, width) = (each(1, 7, 100), each(0.25, 1.0, 3.5))
+  for piece in 0..pieces {
+    (begun, done) = (F64(piece) / F64(pieces), F64(piece + 1) / F64(pieces))
+    from = Point { x: 4.0 + 6.0 * begun, y: 4.0 + 8.0 * begun }
+    canvas.line(from, Point { x: 4.0 + 6.0 * done, y: 4.0 + 8.0 * done }, width, 0.0)
+  }
+
+  expect (F64(total_ink(canvas)) - 10.0 * width).abs() < 0.001
 }

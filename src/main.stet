@@ -6,12 +6,16 @@ import ./hunt
 import ./orbit { Budget }
 import ./oscillator { State, Tuning }
 import ./palette
+import ./pen { Figure, HalfLife, Turns }
+import ./pendulum { Pendulum }
+import ./plot
 import ./portrait
 import ./survey { ClosedOrbit }
 import ./window { Radius }
 
 // Draws pendulum figures with shifts and additions, and hunts for ornaments that rounding makes.
 type Command =
+  | draw(DrawOptions)                    // draw a harmonograph figure
   | hunt(HuntOptions)                    // search tiny amplitudes for ornaments
   | orbit(x: i32, y: i32, OrbitOptions)  // find the period of one starting point, and draw it
   | step(x: i32, y: i32, StepOptions)    // print the states that follow a starting point
@@ -21,6 +25,16 @@ const default_dots = 128
 const default_pixels = 1200
 
 type Side = Int where 8 <= it <= 8192
+
+data DrawOptions {
+  // SWING:RATE[:SIZE[:PHASE]], as in cw:2.01:80:90. A swing is x, y, cw or ccw
+  pendulums: List<Pendulum> where it.size > 0,
+  turns: Turns = 40,         // how long to draw, in swings of a pendulum of rate 1
+  half_life: HalfLife = 16,  // how many turns it takes for the swings to halve
+  undamped: Bool,            // turn the damping off
+  out: cli.File?,            // save a PNG, in place of drawing in the terminal
+  size: Side?,               // the picture's width and height
+}
 
 data HuntOptions {
   shifts: List<Tuning>,             // as for step. Repeat it, or leave it out for a catalog
@@ -45,6 +59,13 @@ data StepOptions {
 }
 
 Command is cli.Cli
+
+DrawOptions is cli.Cli {
+  pendulums as "PENDULUM",
+  turns as "-t --turns N",
+  half_life as "--half-life TURNS",
+  out as "-o --out FILE"
+}
 
 HuntOptions is cli.Cli {
   shifts as "-s --shifts A,B",
@@ -79,6 +100,14 @@ fn show(sheet: Canvas, out: Path?) {
   } else {
     Console.print(braille.render(sheet))
   }
+}
+
+fn run_draw(options: DrawOptions) {
+  half_life: HalfLife? = if options.undamped { none } else { options.half_life }
+  figure = Figure { pendulums: options.pendulums, turns: options.turns, half_life }
+  out = options.out?.path()
+  medium: plot.Medium = if out is none { :braille } else { :png }
+  show(plot.draw(figure, options.size else default_side(out), medium), out)
 }
 
 fn run_hunt(options: HuntOptions) {
@@ -120,6 +149,7 @@ fn run_step(start: State, options: StepOptions) {
 
 fn run(command: Command) {
   match command {
+    :draw(options) => run_draw(options)
     :hunt(options) => run_hunt(options)
     :orbit(x, y, options) => run_orbit(State { x, y }, options)
     :step(x, y, options) => run_step(State { x, y }, options)

@@ -101,6 +101,19 @@ test "hunt saves a gallery, unless there is nothing to show" with scenarios {
   })
 }
 
+test "draw shows a figure, or saves it" with scenarios {
+  with_tool(() => {
+    // This is wide enough that the line isn't thinned.
+    blank = "..................\n".repeat(4)
+    expect drawn("draw x:1 -t 1 --undamped --size 36") == "{blank}⠰⠶⠶⠶⠶⠶⠶⠶⠶⠶⠶⠶⠶⠶⠶⠶⠶⠆\n{blank}"
+    expect drawn("draw cw:1 -t 1 --size 12 --half-life 0.5") != drawn("draw cw:1 -t 1 --size 12")
+    expect drawn("draw cw:1 -t 1 --size 12 --half-life 0.5 --undamped")
+      == drawn("draw cw:1 -t 1 --size 12 --undamped")
+    expect run_command("draw x:1 y:2 -t 1 -o a.png --size 16") == CommandResult {}
+    expect png_size("a.png") == (16, 16)
+  })
+}
+
 test "a wrong command line exits with 2" with scenarios {
   arguments = each(
     "",
@@ -109,6 +122,10 @@ test "a wrong command line exits with 2" with scenarios {
     "step 0 0 -s 1,32",
     "orbit 0 0 -s 1,1 -b 0",
     "hunt -r -1",
+    "draw x:0",
+    "draw x:1 --half-life 0",
+    "draw x:1 -t 0",
+    "draw x:1 --size 7",
   )
   with_tool(() => {
     expect run_command(arguments) is CommandResult { exit_code: 2, stdout: "", .. }

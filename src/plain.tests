@@ -1,5 +1,6 @@
 // A slow and obvious version of the spec, which tests compare the program with. It divides where
 // the program shifts, and calls none of the program's arithmetic.
+import ./canvas { Canvas }
 import ./orbit { Fate }
 import ./oscillator { Pull, State, Tuning }
 
@@ -31,4 +32,13 @@ pub fn fate(tuning: Tuning, start: State, budget: Int) -> Fate {
   }
 
   :closed(steps)
+}
+
+pub fn total_ink(sheet: Canvas) -> F32 {
+  var total: F32 = 0.0
+  for y in 0..sheet.height {
+    for pixel in sheet.row(y) { total += pixel.ink }
+  }
+
+  total
 }

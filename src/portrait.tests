@@ -1,14 +1,5 @@
 import ./oscillator { State }
-import ./plain { tuned }
-
-fn total_ink(sheet: Canvas) -> F32 {
-  var total: F32 = 0.0
-  for y in 0..sheet.height {
-    for pixel in sheet.row(y) { total += pixel.ink }
-  }
-
-  total
-}
+import ./plain { total_ink, tuned }
 
 test "every state of an orbit lands on the sheet" {
   closed = ClosedOrbit { tuning: tuned("0+2,1-5"), start: State { x: 30, y: 0 }, period: 420 }
