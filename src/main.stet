@@ -3,6 +3,7 @@ import io
 import ./braille
 import ./canvas { Canvas }
 import ./hunt
+import ./invent
 import ./orbit { Budget }
 import ./oscillator { State, Tuning }
 import ./palette
@@ -27,8 +28,10 @@ const default_pixels = 1200
 type Side = Int where 8 <= it <= 8192
 
 data DrawOptions {
-  // SWING:RATE[:SIZE[:PHASE]], as in cw:2.01:80:90. A swing is x, y, cw or ccw
-  pendulums: List<Pendulum> where it.size > 0,
+  // SWING:RATE[:SIZE[:PHASE]], as in cw:2.01:80:90. A swing is x, y, cw or ccw. Leave out for a
+  // surprise
+  pendulums: List<Pendulum>,
+  seed: Int?,                // with no pendulums, invent the same ones each time
   turns: Turns = 40,         // how long to draw, in swings of a pendulum of rate 1
   half_life: HalfLife = 16,  // how many turns it takes for the swings to halve
   undamped: Bool,            // turn the damping off
@@ -102,9 +105,22 @@ fn show(sheet: Canvas, out: Path?) {
   }
 }
 
+// Prints the pendulums too, so that the user can draw them again or adjust them.
+fn invented_pendulums(seed: Int?) -> List<Pendulum> {
+  pendulums = invent.pendulums(seed else Random.below(Int.max_value()))
+  Console.print("draw {pendulums.map(one => "{one}").join(" ")}")
+  pendulums
+}
+
 fn run_draw(options: DrawOptions) {
+  pendulums = if options.pendulums.is_empty() {
+    invented_pendulums(options.seed)
+  } else {
+    options.pendulums
+  }
+
   half_life: HalfLife? = if options.undamped { none } else { options.half_life }
-  figure = Figure { pendulums: options.pendulums, turns: options.turns, half_life }
+  figure = Figure { pendulums, turns: options.turns, half_life }
   out = options.out?.path()
   medium: plot.Medium = if out is none { :braille } else { :png }
   show(plot.draw(figure, options.size else default_side(out), medium), out)
@@ -158,6 +174,10 @@ fn run(command: Command) {
 
 fn main() -> u8 {
   command = cli.read<Command>("harmonograph") catch e { return cli.report(e) }
+  if command is :draw(options) and options.seed is not none and not options.pendulums.is_empty() {
+    return cli.report(cli.invalid("harmonograph", "give pendulums or --seed, but not both"))
+  }
+
   run(command) catch e {
     return match e {
       LeftRange(left) => io.report(1, "harmonograph: step {left.steps} leaves the 32-bit range")

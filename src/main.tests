@@ -114,6 +114,16 @@ test "draw shows a figure, or saves it" with scenarios {
   })
 }
 
+test "an invented figure begins with the command that draws it again" with scenarios {
+  seed = each("", "--seed 7")
+  with_tool(() => {
+    printed = drawn("draw {seed} -t 1 --size 16")
+    command = printed.cut('\n').0
+    expect printed == "{command}\n{drawn("{command} -t 1 --size 16")}"
+    if seed != "" { expect drawn("draw {seed} -t 1 --size 16") == printed }
+  })
+}
+
 test "a wrong command line exits with 2" with scenarios {
   arguments = each(
     "",
@@ -123,6 +133,7 @@ test "a wrong command line exits with 2" with scenarios {
     "orbit 0 0 -s 1,1 -b 0",
     "hunt -r -1",
     "draw x:0",
+    "draw x:1 --seed 1",
     "draw x:1 --half-life 0",
     "draw x:1 -t 0",
     "draw x:1 --size 7",
