@@ -61,3 +61,17 @@ test "a gear never drifts" (income: u8, cost: u8, ticks: u8) {
 
   expect acts == Int(income) * ticks / (Int(cost) + 1)
 }
+
+const pen_source: [u8] = embed "pen.stet"
+const oscillator_source: [u8] = embed "oscillator.stet"
+
+test "the code that moves the pen has no products, quotients or floats" {
+  for source in [pen_source, oscillator_source] {
+    for line in source.utf8_lossy().lines() {
+      code = line.cut_text("//").0
+      expect not ["*", " /", "%", "F32", "F64", "mul", "div", "pow"].any(
+        word => code.contains(word)
+      )
+    }
+  }
+}
