@@ -13,3 +13,22 @@
 4. A hunt accounts for every starting point, and traces each closed orbit once.
 5. Only shifts and additions move the pen, and damping never widens a swing.
 6. A hunt of a million starting points and a few hundred million steps takes seconds.
+
+## Other rules
+- Shifts round down, so an orbit's centre is usually off the origin, and far off for a large shift.
+- A period that equals the budget counts as closed.
+- An unresolved orbit is an answer, so `orbit` and `hunt` exit with 0. It's never drawn, and if there's
+  nothing to draw, no file is written.
+- A wrong command line exits with 2. A file that can't be saved, or a `step` that leaves the range,
+  exits with 1.
+- `-o` always writes a PNG, whatever the name, and replaces a file that's there.
+- A hunt counts unresolved starting points and not orbits, and names the first with its reason.
+- A tuning that's given twice is searched once.
+- Every tuning's best ornament is listed before any tuning's second best, so scores can rise down the
+  list. A tuning shows one ornament for each period, since many have mirror images.
+- An orbit's score comes from its first 1,048,576 states. Its period and picture use all of them.
+- An ornament is drawn with its ellipse straightened into a circle, and colored by distance from the
+  centre. A figure is colored by time.
+- A gallery is in reading order. It's made wider than `--size` if an ornament would get no pixel.
+- To bound memory, a radius is at most 32,767 (512 MB for each core), and a picture 8,192 pixels wide.
+- Shifts are 0 to 31, and a second copy's shift is larger than the first's. Rates are 0.001 to 100.
