@@ -4,12 +4,17 @@
 import ./canvas { Point }
 import ./oscillator { Pull, State, Tuning }
 
-pub type Lens { rest: Point, stretch: F64, shear: F64 }
+pub type Lens {
+  pub readonly rest: Point,
+  pub readonly stretch: F64,
+  pub readonly shear: F64,
+  pub readonly drift: F64,  // The most that one step can change a state's radius by.
+}
 
-// On average, a pull turns v into gain * v - loss.
-type Average { gain: F64, loss: F64 }
+// On average, a pull turns v into gain * v - loss. It's never further from that than its wobble.
+pub data Average { gain: F64, loss: F64, wobble: F64 }
 
-fn average(pull: Pull) -> Average {
+pub fn average(pull: Pull) -> Average {
   gain = F64(0.5).powi(pull.shift)
   (sign, finer_gain) = match pull.trim {
     :plain => (0.0, 0.0)
@@ -20,6 +25,7 @@ fn average(pull: Pull) -> Average {
   Average {
     gain: gain + sign * finer_gain,
     loss: (1.0 - gain) / 2.0 + sign * (1.0 - finer_gain) / 2.0,
+    wobble: (1.0 - gain) / 2.0 + sign.abs() * (1.0 - finer_gain) / 2.0,
   }
 }
 
@@ -28,17 +34,26 @@ fn average(pull: Pull) -> Average {
 pub fn Lens.new(tuning: Tuning) -> Lens {
   a = average(tuning.on_x)
   b = average(tuning.on_y)
-  Lens {
-    rest: Point { x: b.loss / b.gain, y: a.loss / a.gain },
-    stretch: (b.gain / (a.gain * (1.0 - a.gain * b.gain / 4.0))).sqrt().sqrt(),
-    shear: a.gain / 2.0,
+  stretch = (b.gain / (a.gain * (1.0 - a.gain * b.gain / 4.0))).sqrt().sqrt()
+  shear = a.gain / 2.0
+
+  // The error in x is passed on to y, which adds its own, in the same direction or the other.
+  var drift = 0.0
+  for y in [b.gain * a.wobble + b.wobble, b.gain * a.wobble - b.wobble] {
+    drift = max(drift, ((a.wobble - shear * y) * stretch).hypot(y / stretch))
   }
+
+  Lens { rest: Point { x: b.loss / b.gain, y: a.loss / a.gain }, stretch, shear, drift }
 }
 
 pub inline fn Lens.view(self, state: State) -> Point {
   x = F64(state.x) - @rest.x
   y = F64(state.y) - @rest.y
   Point { x: (x - @shear * y) * @stretch, y: y / @stretch }
+}
+
+pub fn Lens.radius_of(self, state: State) -> F64 {
+  @view(state).distance_to(Point { x: 0.0, y: 0.0 })
 }
 
 // The space between two circles around the origin. It holds nothing until it includes a point.

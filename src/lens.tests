@@ -15,3 +15,11 @@ test "a large orbit looks like a circle" {
 test "the centre is the middle of the states that don't move" {
   expect Lens(tuned("3,2")).rest == Point { x: 1.5, y: 3.5 }
 }
+
+test "a step changes a radius by no more than the drift" (tuning: Tuning, x: i16, y: i16) {
+  lens = Lens(tuning)
+  state = State { x, y }
+  next = plain.step(tuning, state) else panic("it's far inside the range")
+  radius = lens.radius_of(state)
+  expect (lens.radius_of(next) - radius).abs() <= lens.drift + 1e-12 * (radius + 1.0)
+}
