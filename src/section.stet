@@ -133,3 +133,20 @@ pub fn Section.new(tuning: Tuning, radius: Radius) -> Section {
 }
 
 pub fn Section.size(self) -> Int { @width * @lefts.size }
+
+// No x in the section is further than this from 0.
+pub fn Section.reach_x(self) -> Int {
+  @lefts.map(left => max(-Int(left), left + @width - 1)).max() else 0
+}
+
+// No state of the section is further out than this.
+pub fn Section.outer_radius(self, lens: Lens) -> F64 {
+  var largest = 0.0
+  for row, left in @lefts {
+    for x in [left, i32(left + @width - 1)] {
+      largest = max(largest, lens.radius_of(State { x, y: i32(row - @half_height) }))
+    }
+  }
+
+  largest
+}

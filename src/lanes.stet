@@ -1,0 +1,128 @@
+// Steps many states side by side, one in each lane of a vector.
+//
+// A vector step has no range test. Its callers keep every lane within `safe_radius`, where the true
+// coordinates fit, so the wrapping sums here give exactly what Tuning.step does.
+import ./lens { Lens }
+import ./oscillator { Pull, Shift, Tuning }
+
+// The integer in a lane. An i16 does twice as many steps with each instruction.
+pub trait Word: Plain {
+  largest() -> Int
+  narrowed(number: Int) -> Self
+  widened(self) -> i32
+  plus(self, other: Self) -> Self
+  minus(self, other: Self) -> Self
+  shifted(self, shift: Shift) -> Self
+  is_within(self, reach: Self) -> Bool
+}
+
+pub i16 is Word {
+  inline fn largest() -> Int { i16.max_value() }
+  inline fn narrowed(number: Int) -> i16 { i16(number) }
+  inline fn widened(self) -> i32 { self }
+  inline fn plus(self, other: i16) -> i16 { self +% other }
+  inline fn minus(self, other: i16) -> i16 { self -% other }
+  inline fn shifted(self, shift: Shift) -> i16 { self >> min(shift, 15) }
+  inline fn is_within(self, reach: i16) -> Bool {
+    u16.wrap(self +% reach) <= u16.wrap(reach +% reach)
+  }
+}
+
+pub i32 is Word {
+  inline fn largest() -> Int { i32.max_value() }
+  inline fn narrowed(number: Int) -> i32 { i32(number) }
+  inline fn widened(self) -> i32 { self }
+  inline fn plus(self, other: i32) -> i32 { self +% other }
+  inline fn minus(self, other: i32) -> i32 { self -% other }
+  inline fn shifted(self, shift: Shift) -> i32 { self >> shift }
+  inline fn is_within(self, reach: i32) -> Bool {
+    u32.wrap(self +% reach) <= u32.wrap(reach +% reach)
+  }
+}
+
+// A state that's no further out than this has coordinates that fit in a T.
+pub fn safe_radius<T: Word>(lens: Lens) -> F64 {
+  largest = 0.999 * F64(T.largest())
+  in_x = (largest - lens.rest.x.abs()) / (1.0 / lens.stretch).hypot(lens.shear * lens.stretch)
+  min(in_x, (largest - lens.rest.y.abs()) / lens.stretch)
+}
+
+// A pull with its trim spelled out: the sign is 1 or -1 to add or subtract the finer copy, or 0.
+pub data FlatPull { shift: Shift, finer: Shift, sign: Int }
+pub data Rule { on_x: FlatPull, on_y: FlatPull }
+
+fn flat(pull: Pull) -> FlatPull {
+  match pull.trim {
+    :plain => FlatPull { shift: pull.shift, finer: 0, sign: 0 }
+    :plus(finer) => FlatPull { shift: pull.shift, finer, sign: 1 }
+    :minus(finer) => FlatPull { shift: pull.shift, finer, sign: -1 }
+  }
+}
+
+pub fn Rule.new(tuning: Tuning) -> Rule {
+  Rule { on_x: flat(tuning.on_x), on_y: flat(tuning.on_y) }
+}
+
+inline fn FlatPull.with_known_sign(self, run: fn(FlatPull)) {
+  if @sign == 0 {
+    run(FlatPull { ..self, sign: 0 })
+  } else if @sign > 0 {
+    run(FlatPull { ..self, sign: 1 })
+  } else {
+    run(FlatPull { ..self, sign: -1 })
+  }
+}
+
+// Calls `run` with this same rule. It's compiled once for each pair of signs, so that a loop in it
+// doesn't test them at each step.
+pub inline fn Rule.specialized(self, run: fn(Rule)) {
+  @on_x.with_known_sign(on_x => @on_y.with_known_sign(on_y => run(Rule { on_x, on_y })))
+}
+
+inline fn FlatPull.of<T: Word>(self, value: T) -> T {
+  copied = value.shifted(@shift)
+  if @sign == 0 {
+    copied
+  } else if @sign > 0 {
+    copied.plus(value.shifted(@finer))
+  } else {
+    copied.minus(value.shifted(@finer))
+  }
+}
+
+pub inline fn Rule.step<T: Word, n>(self, edit x: [T; n], edit y: [T; n]) {
+  for k in 0..n { x[k] = x[k].minus(@on_x.of(y[k])) }
+  for k in 0..n { y[k] = y[k].plus(@on_y.of(x[k])) }
+}
+
+// A lens in single precision, which is quicker but not exact.
+pub data RoughLens { x_by_x: F32, x_by_y: F32, x_offset: F32, y_by_y: F32, y_offset: F32 }
+
+// It enlarges by `scale`, and then adds `offset` to both coordinates.
+pub fn RoughLens.new(lens: Lens, scale: F64 = 1.0, offset: F64 = 0.0) -> RoughLens {
+  origin = lens.view(oscillator.State { x: 0, y: 0 })
+  RoughLens {
+    x_by_x: F32(scale * lens.stretch),
+    x_by_y: F32(-scale * lens.stretch * lens.shear),
+    x_offset: F32(scale * origin.x + offset),
+    y_by_y: F32(scale / lens.stretch),
+    y_offset: F32(scale * origin.y + offset),
+  }
+}
+
+pub inline fn RoughLens.x_of(self, x: i32, y: i32) -> F32 {
+  F32(x).mul_add(@x_by_x, F32(y).mul_add(@x_by_y, @x_offset))
+}
+
+pub inline fn RoughLens.y_of(self, y: i32) -> F32 { F32(y).mul_add(@y_by_y, @y_offset) }
+
+pub inline fn RoughLens.squared_radius(self, x: i32, y: i32) -> F32 {
+  (across, up) = (@x_of(x, y), @y_of(y))
+  across.mul_add(across, up * up)
+}
+
+// The most that a rough lens can misplace a state of this radius by. No term of its sums is over
+// 2.2 times the radii of the state and the origin together, and each is rounded a few times.
+pub fn rough_error(lens: Lens, radius: F64) -> F64 {
+  (radius + lens.radius_of(oscillator.State { x: 0, y: 0 })) * 24.0 / F64(1 << 24)
+}

@@ -1,0 +1,76 @@
+// Stretches of orbits, and how to join them end to end.
+import ./oscillator { State }
+
+// Where a trace was after some of its steps, so that its pieces can be stepped side by side.
+pub data Stop { state: State, after: Int }
+pub data Piece { start: State, steps: Int }
+
+// It has `steps` states, from the start up to but not including the end.
+pub data Trace {
+  start: State,
+  end: State?,  // None if the orbit then stays out of the window for more than a budget.
+  steps: Int,
+
+  // These come from samples, a block of steps apart: the range of the squared radius, and whether
+  // one was in the window.
+  least: F32,
+  most: F32,
+  is_seen_inside: Bool,
+
+  stops: List<Stop>,
+}
+
+pub fn Trace.is_closed(self) -> Bool { @end == @start }
+
+pub fn Trace.add_pieces(self, edit pieces: List<Piece>) {
+  var last = Stop { state: @start, after: 0 }
+  for stop in @stops {
+    pieces.push(Piece { start: last.state, steps: stop.after - last.after })
+    last = stop
+  }
+
+  pieces.push(Piece { start: last.state, steps: @steps - last.after })
+}
+
+fn Trace.append(edit self, next: Trace) {
+  @stops.push(Stop { state: next.start, after: @steps })
+  for stop in next.stops {
+    @stops.push(Stop { state: stop.state, after: @steps + stop.after })
+  }
+
+  @end = next.end
+  @steps += next.steps
+  @least = min(@least, next.least)
+  @most = max(@most, next.most)
+  @is_seen_inside = @is_seen_inside or next.is_seen_inside
+}
+
+// Joins each trace to the one that starts where it ends.
+pub fn join(take traces: List<Trace>) -> List<Trace> {
+  var by_start = Map<State, Size>()
+  for index, trace in traces { by_start[trace.start] = index }
+  successors = traces.map(trace => by_start.get(try trace.end))
+  var has_predecessor = List.filled(traces.size, false)
+  for successor in successors {
+    if successor is some(index) { has_predecessor[index] = true }
+  }
+
+  // The open chains are taken from their heads, which leaves only cycles.
+  var joined = List<Trace>(), unused = List<Trace?>()
+  for trace in take traces { unused.push(trace) }
+  for is_cycle in [false, true] {
+    for head in 0..unused.size {
+      if has_predecessor[head] != is_cycle { continue }
+      var chain = unused[head].take() else continue
+      var last = head
+      while successors[last] is some(index) and unused[index].take() is some(next) {
+        chain.append(next)
+        last = index
+      }
+
+      joined.push(chain)
+    }
+  }
+
+  joined
+}
