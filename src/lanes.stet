@@ -3,7 +3,7 @@
 // A vector step has no range test. Its callers keep every lane within `safe_radius`, where the true
 // coordinates fit, so the wrapping sums here give exactly what Tuning.step does.
 import ./lens { Lens }
-import ./oscillator { Pull, Shift, Tuning }
+import ./oscillator { Pull, Shift, State, Tuning }
 
 // The integer in a lane. An i16 does twice as many steps with each instruction.
 pub trait Word: Plain {
@@ -100,7 +100,7 @@ pub data RoughLens { x_by_x: F32, x_by_y: F32, x_offset: F32, y_by_y: F32, y_off
 
 // It enlarges by `scale`, and then adds `offset` to both coordinates.
 pub fn RoughLens.new(lens: Lens, scale: F64 = 1.0, offset: F64 = 0.0) -> RoughLens {
-  origin = lens.view(oscillator.State { x: 0, y: 0 })
+  origin = lens.view(State { x: 0, y: 0 })
   RoughLens {
     x_by_x: F32(scale * lens.stretch),
     x_by_y: F32(-scale * lens.stretch * lens.shear),
@@ -123,6 +123,6 @@ pub inline fn RoughLens.squared_radius(self, x: i32, y: i32) -> F32 {
 
 // The most that a rough lens can misplace a state of this radius by. No term of its sums is over
 // 2.2 times the radii of the state and the origin together, and each is rounded a few times.
-pub fn rough_error(lens: Lens, radius: F64) -> F64 {
-  (radius + lens.radius_of(oscillator.State { x: 0, y: 0 })) * 24.0 / F64(1 << 24)
+pub inline fn rough_error(lens: Lens, radius: F64) -> F64 {
+  (radius + lens.origin_radius) * 24.0 / F64(1 << 24)
 }

@@ -9,6 +9,7 @@ pub type Lens {
   pub readonly stretch: F64,
   pub readonly shear: F64,
   pub readonly drift: F64,  // The most that one step can change a state's radius by.
+  pub readonly origin_radius: F64 = 0.0,
 }
 
 // On average, a pull turns v into gain * v - loss. It's never further from that than its wobble.
@@ -43,7 +44,8 @@ pub fn Lens.new(tuning: Tuning) -> Lens {
     drift = max(drift, ((a.wobble - shear * y) * stretch).hypot(y / stretch))
   }
 
-  Lens { rest: Point { x: b.loss / b.gain, y: a.loss / a.gain }, stretch, shear, drift }
+  lens = Lens { rest: Point { x: b.loss / b.gain, y: a.loss / a.gain }, stretch, shear, drift }
+  Lens { ..lens, origin_radius: lens.radius_of(State { x: 0, y: 0 }) }
 }
 
 pub inline fn Lens.view(self, state: State) -> Point {

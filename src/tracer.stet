@@ -35,6 +35,16 @@ pub fn Plan.new(tuning: Tuning, radius: Radius, budget: Budget, tick: Size = 102
   Plan { tuning, radius, budget, lens: Lens(tuning), section: Section(tuning, radius), tick }
 }
 
+// Every state of a closed orbit lies between these radii, and one is within `slack` of each.
+pub data Extent { inner: F64, outer: F64, slack: F64 }
+
+pub inline fn Plan.extent_of(self, orbit: Trace) -> Extent {
+  (least, most) = (F64(orbit.least.sqrt()), F64(orbit.most.sqrt()))
+  error = lanes.rough_error(@lens, most)
+  slack = F64(min(orbit.steps, block_steps) / 2) * @lens.drift + error
+  Extent { inner: max(least - slack, 0.0), outer: most + slack, slack: slack + error }
+}
+
 // An orbit may come too near the limits of a lane's integers.
 pub type TooFar {}
 
@@ -185,8 +195,9 @@ fn Crew.tick<T: Word>(edit self, plan: Plan, limit: F32, finished: fn(take Trace
 
 // Passes on each trace as it ends.
 pub simd fn trace_ring<T: Word>(plan: Plan, ring: Ring, finished: fn(take Trace)) {
-  // A lane that's within this radius at one tick is safe until the next.
-  limit = lanes.safe_radius<T>(plan.lens) - F64(plan.tick + block_steps) * plan.lens.drift
+  // A lane that's within this radius at one tick is safe until the next, and for a lag either way.
+  unseen_steps = plan.tick + block_steps + plan.section.lag
+  limit = lanes.safe_radius<T>(plan.lens) - F64(unseen_steps) * plan.lens.drift
   if plan.section.outer_radius(plan.lens) >= limit { fail TooFar {} }
 
   (rule, rough) = (Rule(plan.tuning), RoughLens(plan.lens))

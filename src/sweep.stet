@@ -1,0 +1,95 @@
+// The fast survey. It gives the same tally as src/survey does, from traces that run side by side.
+import parallel
+import ./census
+import ./lanes { Word }
+import ./marks { Ring }
+import ./section
+import ./survey { Tally }
+import ./trace { Piece, Trace }
+import ./tracer { Plan, TooFar }
+import ./unresolved
+
+// Traces wait in lists, which are dealt with when they have this many.
+const batch_size = 512
+
+type Sweep {
+  corner: F64,  // No state of the window is further out.
+  tally: Tally = Tally {},
+  open: List<Trace> = [],  // Parts of orbits, and whole ones that are over the budget.
+  join_at: Size = batch_size,
+  near_misses: List<Trace> = [],  // Closed orbits that may or may not pass through the window.
+}
+
+fn Sweep.new(plan: Plan) -> Sweep {
+  Sweep { corner: section.corner_radius(plan.lens, plan.radius) }
+}
+
+inline fn Sweep.count(edit self, orbit: Trace) {
+  @tally.closed_orbits += 1
+  @tally.steps += orbit.steps
+  @tally.longest_period = max(@tally.longest_period, orbit.steps)
+}
+
+inline fn Sweep.sort(edit self, plan: Plan, take one: Trace) {
+  if not one.is_closed() or one.steps > plan.budget {
+    @open.push(one)
+  } else if one.is_seen_inside {
+    @count(one)
+  } else if plan.extent_of(one).inner <= @corner {
+    @near_misses.push(one)
+  }
+}
+
+fn Sweep.join(edit self, plan: Plan) {
+  for one in take trace.join(replace(edit @open, [])) { @sort(plan, one) }
+  @join_at = 2 * @open.size + batch_size
+}
+
+fn Sweep.settle_near_misses(edit self, plan: Plan) {
+  var pieces = List<Piece>(), at = 0
+  for orbit in @near_misses { orbit.add_pieces(edit pieces) }
+  counts = census.count(plan.tuning, plan.radius, pieces)
+  for orbit in take replace(edit @near_misses, []) {
+    end = at + orbit.stops.size + 1
+    if counts[at..end].any(one => one.inside > 0) { @count(orbit) }
+    at = end
+  }
+}
+
+fn sweep_ring<T: Word>(plan: Plan, ring: Ring) -> Sweep {
+  var found = Sweep(plan)
+  tracer.trace_ring<T>(plan, ring, (take one) => {
+    found.sort(plan, one)
+    if found.open.size >= found.join_at { found.join(plan) }
+    if found.near_misses.size >= batch_size { found.settle_near_misses(plan) }
+  })
+
+  found.join(plan)
+  found.settle_near_misses(plan)
+  found
+}
+
+fn sweep_with<T: Word>(plan: Plan, rings: Size) -> Tally {
+  var all = Sweep(plan)
+  parts = parallel.filled_by(rings, index => sweep_ring<T>(plan, Ring { index, count: rings }))
+  for part in take parts {
+    all.tally.add(part.tally)
+    all.open.append(take part.open)
+  }
+
+  all.join(plan)
+  all.settle_near_misses(plan)
+  all.tally.add(unresolved.tally(plan, all.open))
+  side = 2 * plan.radius + 1
+  all.tally.closed_starts = side * side - all.tally.unresolved_starts
+  all.tally
+}
+
+// Returns none if an orbit may come near the end of the 32-bit range, which lanes don't test for.
+pub fn sweep(plan: Plan, rings: Size) -> Tally? {
+  if plan.section.is_strip {
+    { return sweep_with<i16>(plan, rings) } catch TooFar(_) {}
+  }
+
+  sweep_with<i32>(plan, rings) catch TooFar(_) { none }
+}

@@ -1,0 +1,43 @@
+import ./hunt
+import ./oscillator { Tuning }
+import ./plain { tuned }
+
+type SmallRadius = Int where 0 <= it <= 40
+type SmallBudget = Int where 1 <= it <= 600
+type Rings = Int where 1 <= it <= 4
+
+fn check_against_survey(tuning: Tuning, radius: Int, budget: Int, rings: Size) -> Tally? {
+  tally = try sweep(Plan(tuning, radius, budget, tick: 32), rings)
+  expect tally == survey.survey(tuning, radius, budget, (_, _) => {})
+  tally
+}
+
+test "a sweep of the catalog matches the survey" (
+  index: u8,
+  radius: SmallRadius,
+  budget: SmallBudget,
+  rings: Rings,
+) {
+  expect check_against_survey(hunt.catalog()[index % 253], radius, budget, rings) is not none
+}
+
+test "any sweep matches the survey, or declines" (
+  tuning: Tuning,
+  radius: SmallRadius,
+  budget: SmallBudget,
+  rings: Rings,
+) {
+  _ = check_against_survey(tuning, radius / 4, budget, rings)
+}
+
+test "orbits that outrun the budget cost the steps that the survey takes" {
+  tuning = tuned(each("0+1,0+2", "0+3,1+4", "1,0-4", "0,9"))
+  tally = check_against_survey(tuning, 36, each(1, 50, 700), each(1, 3))
+  expect tally is some(Tally { first_unresolved: some(_), .. })
+}
+
+test "with a large budget, every orbit through the window is counted once" {
+  tuning = tuned(each("0,0", "0+2,1-5", "0+1,2", "2,0+1", "5,4", "7,0"))
+  tally = check_against_survey(tuning, 36, Int.max_value(), each(1, 3))
+  expect tally is some(Tally { unresolved_starts: 0, .. })
+}
