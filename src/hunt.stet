@@ -4,7 +4,10 @@ import ./lace
 import ./lens { Lens }
 import ./orbit { Budget }
 import ./oscillator { Pull, Tuning }
-import ./survey { ClosedOrbit, Tally }
+import ./ranking { Ornament, Ranking }
+import ./survey { Tally }
+import ./sweep
+import ./tracer { Plan }
 import ./window { Radius }
 
 // The tunings to search if the user names none. Strong pulls turn a state by a large angle in each
@@ -28,47 +31,63 @@ pub fn catalog() -> List<Tuning> {
   tunings
 }
 
-pub data Ornament { orbit: ClosedOrbit, score: Int }
 pub data Findings { tunings: Size, tally: Tally, best: List<Ornament> }
 
-// Keeps the highest scores in order, and the earlier of two that tie. Many orbits have a mirror
-// image, so only one ornament of each period is kept.
-fn offer(edit best: List<Ornament>, ornament: Ornament, top: Size) {
-  if best.size == top and not (best.last() is some(last) and last.score < ornament.score) { return }
-  if best.find_where(kept => kept.orbit.period == ornament.orbit.period) is some(twin) {
-    if best[twin].score >= ornament.score { return }
-    _ = best.remove(twin)
-  }
+// A sweep follows every orbit to its end or far out of the window, which would waste a small
+// budget. A small window is over before the lanes fill.
+const least_swept_budget = 1 << 14
+const least_swept_radius = 16
 
-  best.insert(best.partition_point(kept => kept.score >= ornament.score), ornament)
-  best.truncate(top)
-}
+// Each ring has a bitmap of the whole section, so a section with more states is left in one.
+const most_shared_states = 1 << 26
 
-fn hunt_one(tuning: Tuning, radius: Radius, budget: Budget, top: Size) -> Findings {
+pub fn survey_one(tuning: Tuning, radius: Radius, budget: Budget, top: Size) -> Findings {
   lens = Lens(tuning)
-  var best = List<Ornament>()
+  var ranking = Ranking(top)
   tally = survey.survey(tuning, radius, budget, (orbit, trail) => {
-    offer(edit best, Ornament { orbit, score: lace.score(lens, trail) }, top)
+    ranking.offer(Ornament { orbit, score: lace.score(lens, trail) })
   })
 
-  Findings { tunings: 1, tally, best }
+  Findings { tunings: 1, tally, best: ranking.best }
 }
+
+fn hunt_one(tuning: Tuning, radius: Radius, budget: Budget, top: Size, rings: Size) -> Findings {
+  if budget >= least_swept_budget and radius >= least_swept_radius {
+    plan = Plan(tuning, radius, budget)
+    shares = if plan.section.size() <= most_shared_states { rings } else { 1 }
+    if sweep.sweep(plan, top, shares) is some((tally, best)) {
+      return Findings { tunings: 1, tally, best }
+    }
+  }
+
+  survey_one(tuning, radius, budget, top)
+}
+
+// Enough jobs to keep a few cores busy to the end.
+const least_jobs = 8
 
 // One tuning's ornaments look alike, so every tuning's best comes before any tuning's second best.
 pub fn hunt(tunings: [Tuning], radius: Radius, budget: Budget, top: Size) -> Findings {
+  require tunings.size > 0
+
+  // Each tuning ranks only its share of the places, unless another can't fill its own.
+  rings = least_jobs.ceil_div(tunings.size)
+  share = top.ceil_div(tunings.size)
+  var found = parallel.map(tunings, tuning => hunt_one(tuning, radius, budget, share, rings))
+  if share < top and found.sum(one => one.best.size) < top {
+    found.parallel_each((index, edit one) => {
+      if one.best.size == share { one = hunt_one(tunings[index], radius, budget, top, rings) }
+    })
+  }
+
   var tally = Tally {}, placed = List<(Int, Ornament)>()
-  for one in parallel.map(tunings, tuning => hunt_one(tuning, radius, budget, top)) {
+  for one in found {
     tally.add(one.tally)
     for place, ornament in one.best { placed.push((place, ornament)) }
   }
 
   placed.sort_by(((place, ornament)) => (place, -ornament.score))
   Findings { tunings: tunings.size, tally, best: placed.first_items(top).map(pair => pair.1) }
-}
-
-// Ends with the command that draws the ornament by itself.
-pub fn Ornament.caption(self, rank: Int) -> Text {
-  "{rank}. score {@score}, period {@orbit.period}: orbit {@orbit.start} -s {@orbit.tuning}"
 }
 
 pub fn Findings.summary(self) -> Text {

@@ -63,12 +63,18 @@ fn without_dust(inked: Grid) -> Grid {
   kept
 }
 
+// The side of a cell, for a band of this outer radius.
+pub inline fn cell_for(outer: F64) -> F64 { max(least_cell, outer / cells_in_radius) }
+
+// A band that's under two cells wide scores 0.
+pub inline fn is_thin(width: F64, outer: F64) -> Bool { width < 2.0 * cell_for(outer) }
+
 pub fn score(lens: Lens, states: [State]) -> Int {
   var band = Band()
   for state in states { band.include(lens.view(state)) }
-  cell = max(least_cell, band.outer() / cells_in_radius)
-  if band.outer() - band.inner() < 2.0 * cell { return 0 }
+  if is_thin(band.outer() - band.inner(), band.outer()) { return 0 }
 
+  cell = cell_for(band.outer())
   inked = inked_cells(lens, states, cell)
   open = open_cells(inked, band.inner() / cell, band.outer() / cell)
   lines = without_dust(inked)

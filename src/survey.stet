@@ -30,7 +30,7 @@ type AlreadyVisited {}
 
 // How many of an orbit's states are kept for judging it, so that a large budget takes no more
 // memory.
-const longest_trail = 1 << 20
+pub const longest_trail = 1 << 20
 
 // Orbits never merge, so a walk that meets a visited state is on the same orbit as the walk that
 // marked it. That one can't have closed, or it would have marked this start too. So this start is
@@ -61,11 +61,11 @@ fn walk(
 }
 
 // Calls `found` once for each closed orbit that passes through the window, with its trail.
-pub fn survey(
+pub fn survey<E>(
   tuning: Tuning,
   radius: Radius,
   budget: Budget,
-  found: fn(ClosedOrbit, [State]),
+  found: fn(ClosedOrbit, [State]) fails E,
 ) -> Tally {
   var visited = Window(radius), trail = List<State>(), tally = Tally {}
   while visited.first_unvisited() is some(start) {

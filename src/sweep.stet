@@ -1,8 +1,11 @@
-// The fast survey. It gives the same tally as src/survey does, from traces that run side by side.
+// The fast survey. It gives the same tally and ornaments as src/survey does, from traces that run
+// side by side.
 import parallel
 import ./census
+import ./judge { Judge }
 import ./lanes { Word }
 import ./marks { Ring }
+import ./ranking { Ornament }
 import ./section
 import ./survey { Tally }
 import ./trace { Piece, Trace }
@@ -14,27 +17,29 @@ const batch_size = 512
 
 type Sweep {
   corner: F64,  // No state of the window is further out.
+  judge: Judge,
   tally: Tally = Tally {},
   open: List<Trace> = [],  // Parts of orbits, and whole ones that are over the budget.
   join_at: Size = batch_size,
   near_misses: List<Trace> = [],  // Closed orbits that may or may not pass through the window.
 }
 
-fn Sweep.new(plan: Plan) -> Sweep {
-  Sweep { corner: section.corner_radius(plan.lens, plan.radius) }
+fn Sweep.new(plan: Plan, top: Size) -> Sweep {
+  Sweep { corner: section.corner_radius(plan.lens, plan.radius), judge: Judge(top) }
 }
 
-inline fn Sweep.count(edit self, orbit: Trace) {
+inline fn Sweep.count(edit self, plan: Plan, take orbit: Trace) {
   @tally.closed_orbits += 1
   @tally.steps += orbit.steps
   @tally.longest_period = max(@tally.longest_period, orbit.steps)
+  @judge.enter(plan, orbit)
 }
 
 inline fn Sweep.sort(edit self, plan: Plan, take one: Trace) {
   if not one.is_closed() or one.steps > plan.budget {
     @open.push(one)
   } else if one.is_seen_inside {
-    @count(one)
+    @count(plan, one)
   } else if plan.extent_of(one).inner <= @corner {
     @near_misses.push(one)
   }
@@ -51,13 +56,13 @@ fn Sweep.settle_near_misses(edit self, plan: Plan) {
   counts = census.count(plan.tuning, plan.radius, pieces)
   for orbit in take replace(edit @near_misses, []) {
     end = at + orbit.stops.size + 1
-    if counts[at..end].any(one => one.inside > 0) { @count(orbit) }
+    if counts[at..end].any(one => one.inside > 0) { @count(plan, orbit) }
     at = end
   }
 }
 
-fn sweep_ring<T: Word>(plan: Plan, ring: Ring) -> Sweep {
-  var found = Sweep(plan)
+fn sweep_ring<T: Word>(plan: Plan, top: Size, ring: Ring) -> Sweep {
+  var found = Sweep(plan, top)
   tracer.trace_ring<T>(plan, ring, (take one) => {
     found.sort(plan, one)
     if found.open.size >= found.join_at { found.join(plan) }
@@ -69,11 +74,12 @@ fn sweep_ring<T: Word>(plan: Plan, ring: Ring) -> Sweep {
   found
 }
 
-fn sweep_with<T: Word>(plan: Plan, rings: Size) -> Tally {
-  var all = Sweep(plan)
-  parts = parallel.filled_by(rings, index => sweep_ring<T>(plan, Ring { index, count: rings }))
+fn sweep_with<T: Word>(plan: Plan, top: Size, rings: Size) -> (Tally, List<Ornament>) {
+  var all = Sweep(plan, top)
+  parts = parallel.filled_by(rings, index => sweep_ring<T>(plan, top, Ring { index, count: rings }))
   for part in take parts {
     all.tally.add(part.tally)
+    all.judge.merge(take part.judge)
     all.open.append(take part.open)
   }
 
@@ -82,14 +88,14 @@ fn sweep_with<T: Word>(plan: Plan, rings: Size) -> Tally {
   all.tally.add(unresolved.tally(plan, all.open))
   side = 2 * plan.radius + 1
   all.tally.closed_starts = side * side - all.tally.unresolved_starts
-  all.tally
+  (all.tally, all.judge.finish(plan))
 }
 
 // Returns none if an orbit may come near the end of the 32-bit range, which lanes don't test for.
-pub fn sweep(plan: Plan, rings: Size) -> Tally? {
+pub fn sweep(plan: Plan, top: Size, rings: Size) -> (Tally, List<Ornament>)? {
   if plan.section.is_strip {
-    { return sweep_with<i16>(plan, rings) } catch TooFar(_) {}
+    { return sweep_with<i16>(plan, top, rings) } catch TooFar(_) {}
   }
 
-  sweep_with<i32>(plan, rings) catch TooFar(_) { none }
+  sweep_with<i32>(plan, top, rings) catch TooFar(_) { none }
 }

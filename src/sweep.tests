@@ -7,8 +7,9 @@ type SmallBudget = Int where 1 <= it <= 600
 type Rings = Int where 1 <= it <= 4
 
 fn check_against_survey(tuning: Tuning, radius: Int, budget: Int, rings: Size) -> Tally? {
-  tally = try sweep(Plan(tuning, radius, budget, tick: 32), rings)
-  expect tally == survey.survey(tuning, radius, budget, (_, _) => {})
+  top = 3 * rings - 2
+  (tally, best) = try sweep(Plan(tuning, radius, budget, tick: 32), top, rings)
+  expect hunt.Findings { tunings: 1, tally, best } == hunt.survey_one(tuning, radius, budget, top)
   tally
 }
 

@@ -14,9 +14,9 @@ import ./window { Radius }
 type Timeline {
   tuning: Tuning,
   radius: Radius,
-  pieces: List<Piece>,
-  counts: List<Count>,
-  times: List<Int>,  // When each piece begins.
+  pieces: List<Piece> = [],
+  counts: List<Count> = [],
+  times: List<Int> = [],  // When each piece begins.
 }
 
 type Visit { rank: Rank, time: Int }
@@ -95,19 +95,21 @@ fn lead_in(plan: Plan, start: State) -> Piece {
 }
 
 // The trace is a whole orbit: a cycle that's longer than the budget, or a chain with open ends.
-fn tally_of(plan: Plan, whole: Trace, take pieces: List<Piece>, take counts: List<Count>) -> Tally {
+fn tally_of(plan: Plan, whole: Trace, pieces: [Piece], counts: [Count]) -> Tally {
   total = census.total(counts)
   if total.inside == 0 { return Tally {} }
 
   // Walks can go round the end of a cycle, so it's laid out twice.
-  if whole.is_closed() { (pieces, counts) = (pieces + pieces, counts + counts) }
-  var times = List<Int>(), length = 0
-  for piece in pieces {
-    times.push(length)
-    length += piece.steps
+  var line = Timeline { tuning: plan.tuning, radius: plan.radius }, length = 0
+  for _ in 0..(if whole.is_closed() { 2 } else { 1 }) {
+    line.pieces.extend(pieces)
+    line.counts.extend(counts)
+    for piece in pieces {
+      line.times.push(length)
+      length += piece.steps
+    }
   }
 
-  line = Timeline { tuning: plan.tuning, radius: plan.radius, pieces, counts, times }
   steps = if whole.is_closed() {
     start = line.first_ranked(0, whole.steps).time
     line.steps_walked(start, start + whole.steps, plan.budget)
