@@ -1,9 +1,11 @@
 // Picks a sweep's best ornaments, and scores as few orbits as it can.
+import parallel
 import ./census
 import ./lace
 import ./orbit
 import ./oscillator { State }
 import ./ranking { Ornament, Ranking }
+import ./sketch { Easel, Seed }
 import ./survey { ClosedOrbit, longest_trail }
 import ./trace { Piece, Trace }
 import ./tracer { Plan }
@@ -11,12 +13,22 @@ import ./tracer { Plan }
 pub type Judge {
   ranking: Ranking,           // It has only scores above 0, until the end.
   periods: Set<Int> = Set(),  // Those seen, up to as many as there are places.
-  waiting: List<Trace> = [],
+  seeds: List<Seed> = [],
+  long: List<Trace> = [],
 }
 
+// To bound memory, the orbits that are waiting are judged when there are this many.
 const most_waiting = 1 << 16
 
+// An orbit of this many ticks has enough stops to be sampled from.
+const least_long_ticks = 4
+
+// A longer orbit would hold up its batch for longer than scoring it alone takes.
+const longest_seed = 1 << 18
+
 pub fn Judge.new(top: Size) -> Judge { Judge { ranking: Ranking(top) } }
+
+fn seed_of(closed: Trace) -> Seed { Seed { state: closed.start, period: i32(closed.steps) } }
 
 // Takes a closed orbit that passes through the window. Most are plain rings, which score 0.
 pub inline fn Judge.enter(edit self, plan: Plan, take closed: Trace) {
@@ -32,14 +44,20 @@ pub inline fn Judge.enter(edit self, plan: Plan, take closed: Trace) {
 
   if lace.is_thin(extent.outer - extent.inner, least_outer) { return }
 
-  @waiting.push(closed)
-  if @waiting.size >= most_waiting { @decide(plan) }
+  if closed.steps < least_long_ticks * plan.tick {
+    @seeds.push(seed_of(closed))
+  } else {
+    @long.push(closed)
+  }
+
+  if @seeds.size + @long.size >= most_waiting { @decide(plan) }
 }
 
 pub fn Judge.merge(edit self, take other: Judge) {
   for ornament in other.ranking.best { @ranking.offer(ornament) }
   @periods.add_all(other.periods)
-  @waiting.append(take other.waiting)
+  @seeds.append(take other.seeds)
+  @long.append(take other.long)
 }
 
 fn score_of(plan: Plan, closed: ClosedOrbit) -> Int {
@@ -53,20 +71,60 @@ fn score_of(plan: Plan, closed: ClosedOrbit) -> Int {
   lace.score(plan.lens, trail)
 }
 
-fn Judge.decide(edit self, plan: Plan) {
-  for whole in take replace(edit @waiting, []) {
-    var pieces = List<Piece>()
-    whole.add_pieces(edit pieces)
-    first = census.total(census.count(plan.tuning, plan.radius, pieces)).first
-    closed = ClosedOrbit {
-      tuning: plan.tuning,
-      start: census.state_at(first, plan.radius),
-      period: whole.steps,
-    }
+// Scores an orbit exactly, unless even its bound wouldn't get it a place.
+fn Judge.consider(edit self, plan: Plan, first: census.Rank, period: Int, bound: Int) {
+  closed = ClosedOrbit { tuning: plan.tuning, start: census.state_at(first, plan.radius), period }
+  if not @ranking.would_keep(Ornament { orbit: closed, score: bound }) { return }
+  score = score_of(plan, closed)
+  if score > 0 { @ranking.offer(Ornament { orbit: closed, score }) }
+}
 
-    score = score_of(plan, closed)
-    if score > 0 { @ranking.offer(Ornament { orbit: closed, score }) }
+fn Judge.cutoff(self) -> Int { max(@ranking.cutoff(), 1) }
+
+fn Judge.decide_seeds(edit self, plan: Plan) {
+  @seeds.sort_by_int(seed => -seed.period)
+  @seeds.parallel_chunks(64 * sketch.lane_count, (_, edit part) => {
+    var easel = Easel()
+    for at in 0..part.size by sketch.lane_count {
+      easel.bound(plan, edit part[at..min(at + sketch.lane_count, part.size)])
+    }
+  })
+
+  // The likeliest winners go first, so that they rule out most of the rest.
+  var seeds = replace(edit @seeds, [])
+  seeds.sort_by_int(seed => -seed.bound)
+  for tied in seeds.chunks_by(seed => seed.bound) {
+    if tied[0].bound < @cutoff() { break }
+    pieces = tied.map(seed => Piece { start: seed.state, steps: seed.period })
+    counts = census.count(plan.tuning, plan.radius, pieces)
+    for index in List.filled_by(tied.size, index => index).sorted_by(index => counts[index].first) {
+      @consider(plan, counts[index].first, tied[index].period, tied[index].bound)
+    }
   }
+}
+
+// The short orbits set a cutoff, which the long ones then seldom reach.
+fn Judge.decide(edit self, plan: Plan) {
+  @decide_seeds(plan)
+  cutoff = @cutoff()
+  long = replace(edit @long, [])
+  blurs = parallel.map(
+    long,
+    whole => whole.steps <= longest_trail and sketch.is_blur(plan, whole, cutoff),
+  )
+  for index, whole in long {
+    if blurs[index] { continue }
+    if whole.steps <= longest_seed {
+      @seeds.push(seed_of(whole))
+    } else {
+      var pieces = List<Piece>()
+      whole.add_pieces(edit pieces)
+      first = census.total(census.count(plan.tuning, plan.radius, pieces)).first
+      @consider(plan, first, whole.steps, Int.max_value())
+    }
+  }
+
+  @decide_seeds(plan)
 }
 
 type Enough {}

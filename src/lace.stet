@@ -7,20 +7,28 @@ import ./lens { Band, Lens }
 import ./oscillator { State }
 
 // One word for each row, with bit n for column n.
-type Grid = [u64; 64]
+pub type Grid = [u64; 64]
 
-const middle = 32.0
-const cells_in_radius = 30.0
+pub const middle = 32.0
+pub const cells_in_radius = 30.0
 
 // In states. A finer grid would take the gaps between neighbouring states for holes.
 const least_cell = 2.0
 
 // The cells of a row whose centres are within this many cells of the middle.
-fn disc_row(row: Int, radius: F64) -> u64 {
+inline fn disc_row(row: Int, radius: F64) -> u64 {
   height = F64(row) + 0.5 - middle
-  if height.abs() >= radius { return 0 }
-  half = (radius * radius - height * height).sqrt().round().to_int_clamped(0, 31)
+  squared = radius * radius - height * height
+  half = (if squared > 0.0 { squared } else { 0.0 }).sqrt().round().to_int_clamped(0, 31)
   ((u64(1) << (2 * half)) - 1) << (32 - half)
+}
+
+// The cells whose centres are between two radii. The lower half mirrors the upper.
+pub inline fn band_cells(inner: F64, outer: F64) -> Grid {
+  var band = [u64(0); 64]
+  for row in 0..32 { band[row] = disc_row(row, outer) & ~disc_row(row, inner) }
+  for row in 0..32 { band[63 - row] = band[row] }
+  band
 }
 
 fn inked_cells(lens: Lens, states: [State], cell: F64) -> Grid {
@@ -36,23 +44,20 @@ fn inked_cells(lens: Lens, states: [State], cell: F64) -> Grid {
 }
 
 // A cell is open if it's part of an empty 2 by 2 block in the band, which a chance gap seldom is.
-fn open_cells(inked: Grid, inner: F64, outer: F64) -> Grid {
-  var open = [u64(0); 64], empty_above = u64(0)
+pub inline fn open_cells(inked: Grid, band: Grid) -> Grid {
+  var blocks = [u64(0); 65], open = [u64(0); 64]  // A block's item is that of its lower row.
   for row in 1..64 {
-    empty = disc_row(row, outer) & ~disc_row(row, inner) & ~inked[row]
-    tall = empty & empty_above
+    tall = band[row - 1] & ~inked[row - 1] & band[row] & ~inked[row]
     corners = tall & (tall >> 1)
-    blocks = corners | (corners << 1)
-    open[row - 1] |= blocks
-    open[row] |= blocks
-    empty_above = empty
+    blocks[row] = corners | (corners << 1)
   }
 
+  for row in 0..64 { open[row] = blocks[row] | blocks[row + 1] }
   open
 }
 
 // Drops the cells that touch no other. Scattered specks have a long shore, but no shape.
-fn without_dust(inked: Grid) -> Grid {
+inline fn without_dust(inked: Grid) -> Grid {
   var kept = [u64(0); 64]
   for row in 1..63 {
     above_or_below = inked[row - 1] | inked[row + 1]
@@ -61,6 +66,19 @@ fn without_dust(inked: Grid) -> Grid {
   }
 
   kept
+}
+
+// Counts the sides that open cells share with lines of ink.
+pub inline fn shore(open: Grid, inked: Grid) -> Int {
+  lines = without_dust(inked)
+  var sides = 0
+  for row in 1..63 {
+    for beside in [lines[row - 1], lines[row + 1], lines[row] <<% 1, lines[row] >> 1] {
+      sides += (open[row] & beside).count_ones()
+    }
+  }
+
+  sides
 }
 
 // The side of a cell, for a band of this outer radius.
@@ -76,14 +94,5 @@ pub fn score(lens: Lens, states: [State]) -> Int {
 
   cell = cell_for(band.outer())
   inked = inked_cells(lens, states, cell)
-  open = open_cells(inked, band.inner() / cell, band.outer() / cell)
-  lines = without_dust(inked)
-  var shore = 0
-  for row in 1..63 {
-    for beside in [lines[row - 1], lines[row + 1], lines[row] <<% 1, lines[row] >> 1] {
-      shore += (open[row] & beside).count_ones()
-    }
-  }
-
-  shore
+  shore(open_cells(inked, band_cells(band.inner() / cell, band.outer() / cell)), inked)
 }

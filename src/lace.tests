@@ -29,3 +29,51 @@ test "only cells that touch no other are dust" {
 test "any states can be scored" (tuning: Tuning, first: State, more: List<State>) {
   expect score(Lens(tuning), more + [first]) >= 0
 }
+
+// The rules of a score, one cell at a time.
+fn plain_score(lens: Lens, states: [State]) -> Int {
+  radii = states.map(state => lens.radius_of(state))
+  (inner, outer) = (radii.min() else 0.0, radii.max() else 0.0)
+  cell = max(2.0, outer / 30.0)
+  if outer - inner < 2.0 * cell { return 0 }
+
+  var inked = Set<(Int, Int)>(), open = Set<(Int, Int)>(), sides = 0
+  for state in states {
+    point = lens.view(state)
+    column = (32.0 + point.x * (1.0 / cell)).to_int_clamped(0, 63)
+    inked.add((column, (32.0 + point.y * (1.0 / cell)).to_int_clamped(0, 63)))
+  }
+
+  for y in 0..63 {
+    for x in 0..63 {
+      block = [(x, y), (x + 1, y), (x, y + 1), (x + 1, y + 1)]
+      if block.all(at => is_in_disc(at, outer / cell) and not is_in_disc(at, inner / cell))
+          and not block.any(at => inked.has(at)) {
+        open.extend(block)
+      }
+    }
+  }
+
+  for (x, y) in inked {
+    around = [(x - 1, y), (x + 1, y), (x, y - 1), (x, y + 1)]
+    corners = [(x - 1, y - 1), (x + 1, y - 1), (x - 1, y + 1), (x + 1, y + 1)]
+    if around.any(at => inked.has(at)) or corners.any(at => inked.has(at)) {
+      sides += around.count(at => open.has(at))
+    }
+  }
+
+  sides
+}
+
+fn is_in_disc(at: (Int, Int), radius: F64) -> Bool {
+  (x, y) = (F64(at.0) - 31.5, F64(at.1) - 31.5)
+  y.abs() < radius and x.abs() <= (radius * radius - y * y).sqrt()
+}
+
+test "a score follows its rules, cell by cell" (tuning: Tuning, x: i8, y: i8) {
+  for one in [tuning, tuned("0-3,1-4"), tuned("0+2,1-5")] {
+    var states = List<State>()
+    _ = orbit.follow(one, State { x, y }, 3000, state => states.push(state))
+    expect score(Lens(one), states) == plain_score(Lens(one), states)
+  }
+}

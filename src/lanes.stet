@@ -2,6 +2,7 @@
 //
 // A vector step has no range test. Its callers keep every lane within `safe_radius`, where the true
 // coordinates fit, so the wrapping sums here give exactly what Tuning.step does.
+import masks
 import ./lens { Lens }
 import ./oscillator { Pull, Shift, State, Tuning }
 
@@ -99,7 +100,7 @@ pub inline fn Rule.step<T: Word, n>(self, edit x: [T; n], edit y: [T; n]) {
 pub data RoughLens { x_by_x: F32, x_by_y: F32, x_offset: F32, y_by_y: F32, y_offset: F32 }
 
 // It enlarges by `scale`, and then adds `offset` to both coordinates.
-pub fn RoughLens.new(lens: Lens, scale: F64 = 1.0, offset: F64 = 0.0) -> RoughLens {
+pub inline fn RoughLens.new(lens: Lens, scale: F64 = 1.0, offset: F64 = 0.0) -> RoughLens {
   origin = lens.view(State { x: 0, y: 0 })
   RoughLens {
     x_by_x: F32(scale * lens.stretch),
@@ -125,4 +126,13 @@ pub inline fn RoughLens.squared_radius(self, x: i32, y: i32) -> F32 {
 // 2.2 times the radii of the state and the origin together, and each is rounded a few times.
 pub inline fn rough_error(lens: Lens, radius: F64) -> F64 {
   (radius + lens.origin_radius) * 24.0 / F64(1 << 24)
+}
+
+// Visits the lanes whose bits are set.
+pub inline fn each_lane<E>(mask: u64, visit: fn(masks.Lane64) fails E) {
+  var left = mask
+  while left != 0 {
+    visit(masks.first_set_bit(left) & 63)
+    left = masks.clear_first_set_bit(left)
+  }
 }

@@ -4,7 +4,7 @@
 // stops at one that's marked already. Orbits never merge, so that's where a trace began: this one,
 // or another on the same orbit. The traces thus cover each orbit once, end to end.
 import masks
-import ./lanes { RoughLens, Rule, Word }
+import ./lanes { RoughLens, Rule, Word, each_lane }
 import ./lens { Lens }
 import ./marks { Marks, Ring }
 import ./orbit { Budget }
@@ -38,11 +38,16 @@ pub fn Plan.new(tuning: Tuning, radius: Radius, budget: Budget, tick: Size = 102
 // Every state of a closed orbit lies between these radii, and one is within `slack` of each.
 pub data Extent { inner: F64, outer: F64, slack: F64 }
 
+// From the range of rough squared radii in samples. No state is more than `gap` steps from one.
+pub inline fn Extent.new(lens: Lens, least: F32, most: F32, gap: Int) -> Extent {
+  (inner, outer) = (F64(least.sqrt()), F64(most.sqrt()))
+  error = lanes.rough_error(lens, outer)
+  slack = F64(gap) * lens.drift + error
+  Extent { inner: max(inner - slack, 0.0), outer: outer + slack, slack: slack + error }
+}
+
 pub inline fn Plan.extent_of(self, orbit: Trace) -> Extent {
-  (least, most) = (F64(orbit.least.sqrt()), F64(orbit.most.sqrt()))
-  error = lanes.rough_error(@lens, most)
-  slack = F64(min(orbit.steps, block_steps) / 2) * @lens.drift + error
-  Extent { inner: max(least - slack, 0.0), outer: most + slack, slack: slack + error }
+  Extent(@lens, orbit.least, orbit.most, min(orbit.steps, block_steps) / 2)
 }
 
 // An orbit may come too near the limits of a lane's integers.
@@ -75,14 +80,6 @@ type Block<T> {
   x: [[T; lane_count]; block_steps],
   y: [[T; lane_count]; block_steps],
   hits: [u16; lane_count] = [0; lane_count],
-}
-
-inline fn each_lane<E>(mask: u64, visit: fn(masks.Lane64) fails E) {
-  var left = mask
-  while left != 0 {
-    visit(masks.first_set_bit(left) & 63)
-    left = masks.clear_first_set_bit(left)
-  }
 }
 
 inline fn Crew.hire<T: Word>(edit self, edit visited: Marks) {
