@@ -18,6 +18,8 @@ const lane_count = 64
 // The lanes take this many steps between looks at the bitmap, and at their radii.
 pub const block_steps = 16
 
+type Step = Int where 0 <= it < block_steps
+
 // The most steps from one stop to the next.
 const longest_piece = 1 << 20
 
@@ -67,7 +69,6 @@ type Crew<T> {
   y: [T; lane_count],
   least: [F32; lane_count] = [0.0; lane_count],
   most: [F32; lane_count] = [0.0; lane_count],
-  has_marked: [Bool; lane_count] = [false; lane_count],  // Since the last tick.
   busy: u64 = 0,
   seen_inside: u64 = 0,
   now: Int = 0,
@@ -80,6 +81,8 @@ type Block<T> {
   x: [[T; lane_count]; block_steps],
   y: [[T; lane_count]; block_steps],
   hits: [u16; lane_count] = [0; lane_count],
+  ends: [Step; lane_count] = [0; lane_count],
+  has_marked: [Bool; lane_count] = [false; lane_count],  // Since the last tick.
 }
 
 inline fn Crew.hire<T: Word>(edit self, edit visited: Marks) {
@@ -120,6 +123,18 @@ inline fn Crew.sample<T: Word>(edit self, rough: RoughLens, radius: T) {
   @seen_inside |= masks.bitmask_x64(k => @x[k].is_within(radius) & @y[k].is_within(radius))
 }
 
+// Rows of 64 bytes are what get a function its copy for AVX-512.
+const half_count = lane_count / 2
+
+inline fn halves<T: Word>(all: [T; lane_count]) -> [[T; half_count]; 2] {
+  var rows = [[all[0]; half_count]; 2]
+  for half in 0..2 {
+    for k in 0..half_count { rows[half][k] = all[half * half_count + k] }
+  }
+
+  rows
+}
+
 // Narrow lanes are only used for a strip, which few states miss by their x alone.
 inline fn Crew.advance<T: Word>(
   edit self,
@@ -129,53 +144,81 @@ inline fn Crew.advance<T: Word>(
   edit block: Block<T>,
 ) {
   is_narrow = T.largest() < i32.max_value()
-  var x = @x, y = @y, hits = [u16(0); lane_count]
+  var x = halves(@x), y = halves(@y), hits = [[u16(0); half_count]; 2]
   for step in 0..block_steps {
-    rule.step(edit x, edit y)
-    block.x[step] = x
-    block.y[step] = y
-    for k in 0..lane_count {
-      is_hit = y[k].is_within(reach_y) & (is_narrow or x[k].is_within(reach_x))
-      hits[k] = if is_hit { hits[k] +% (u16(1) << step) } else { hits[k] }
+    for half in 0..2 {
+      rule.step(edit x[half], edit y[half])
+      for k in 0..half_count {
+        (block.x[step][half * half_count + k], block.y[step][half * half_count + k]) =
+          (x[half][k], y[half][k])
+      }
+
+      for k in 0..half_count {
+        is_hit = y[half][k].is_within(reach_y) & (is_narrow or x[half][k].is_within(reach_x))
+        hits[half][k] = if is_hit { hits[half][k] +% (u16(1) << step) } else { hits[half][k] }
+      }
     }
   }
 
-  (@x, @y, block.hits) = (x, y, hits)
+  for half in 0..2 {
+    for k in 0..half_count { block.hits[half * half_count + k] = hits[half][k] }
+  }
+
+  (@x, @y) = (block.x[block_steps - 1], block.y[block_steps - 1])
 }
 
 // Takes every lane's first hit, then every lane's second, and so on. That leaves few branches to
 // mispredict.
-inline fn Crew.mark<T: Word>(
-  edit self,
-  edit block: Block<T>,
-  edit visited: Marks,
-  finished: fn(take Trace),
-) {
+// Returns the lanes that met a visited state. Their ends say after which step.
+inline fn Block.mark<T: Word>(edit self, busy: u64, edit visited: Marks) -> u64 {
+  var going = busy
   loop {
-    pending = @busy & masks.bitmask_x64(k => block.hits[k] != 0)
-    if pending == 0 { return }
+    pending = going & masks.bitmask_x64(k => @hits[k] != 0)
+    if pending == 0 { return busy & ~going }
     each_lane(pending, lane => {
-      step = block.hits[lane].trailing_zeros() & (block_steps - 1)
-      (x, y) = (block.x[step][lane].widened(), block.y[step][lane].widened())
-      match visited.visit(x, y) {
+      step = @hits[lane].trailing_zeros() & (block_steps - 1)
+      match visited.visit(@x[step][lane].widened(), @y[step][lane].widened()) {
         :first => @has_marked[lane] = true
-        :again => finished(@retire(lane, State { x, y }, @now + step + 1))
+        :again => {
+          going &= ~(u64(1) << lane)
+          @ends[lane] = step
+        }
         :outside => {}
       }
     })
 
-    for k in 0..lane_count { block.hits[k] &= block.hits[k] -% 1 }
+    for k in 0..lane_count { @hits[k] &= @hits[k] -% 1 }
   }
 }
 
+// What the lanes need of a plan.
+type Course<T> { rule: Rule, rough: RoughLens, radius: T, reach_x: T, reach_y: T }
+
+simd fn Crew.run_block<T: Word>(
+  edit self,
+  course: Course<T>,
+  edit block: Block<T>,
+  edit visited: Marks,
+) -> u64 {
+  @sample(course.rough, course.radius)
+  course.rule.specialized(known => @advance(known, course.reach_x, course.reach_y, edit block))
+  block.mark(@busy, edit visited)
+}
+
 // Records stops, further apart as a trace grows, and gives up on a lane that's been away too long.
-fn Crew.tick<T: Word>(edit self, plan: Plan, limit: F32, finished: fn(take Trace)) {
+fn Crew.tick<T: Word>(
+  edit self,
+  plan: Plan,
+  limit: F32,
+  edit has_marked: [Bool],
+  finished: fn(take Trace),
+) {
   for lane in 0..lane_count {
     if ((@busy >> lane) & 1) == 0 { continue }
     if @most[lane] > limit { fail TooFar {} }
 
     edit walker = @walkers[lane]
-    if replace(edit @has_marked[lane], false) { walker.quiet_since = @now }
+    if replace(edit has_marked[lane], false) { walker.quiet_since = @now }
     steps = @now - walker.began
     if steps - (walker.stops.last()?.after else 0) >= min(steps / 16, longest_piece) {
       state = State { x: @x[lane].widened(), y: @y[lane].widened() }
@@ -191,15 +234,20 @@ fn Crew.tick<T: Word>(edit self, plan: Plan, limit: F32, finished: fn(take Trace
 }
 
 // Passes on each trace as it ends.
-pub simd fn trace_ring<T: Word>(plan: Plan, ring: Ring, finished: fn(take Trace)) {
+pub fn trace_ring<T: Word>(plan: Plan, ring: Ring, finished: fn(take Trace)) {
   // A lane that's within this radius at one tick is safe until the next, and for a lag either way.
   unseen_steps = plan.tick + block_steps + plan.section.lag
   limit = lanes.safe_radius<T>(plan.lens) - F64(unseen_steps) * plan.lens.drift
   if plan.section.outer_radius(plan.lens) >= limit { fail TooFar {} }
 
-  (rule, rough) = (Rule(plan.tuning), RoughLens(plan.lens))
-  radius = T.narrowed(plan.radius)
-  (reach_x, reach_y) = (T.narrowed(plan.section.reach_x()), T.narrowed(plan.section.half_height))
+  course = Course {
+    rule: Rule(plan.tuning),
+    rough: RoughLens(plan.lens),
+    radius: T.narrowed(plan.radius),
+    reach_x: T.narrowed(plan.section.reach_x()),
+    reach_y: T.narrowed(plan.section.half_height),
+  }
+
   zeros = [T.narrowed(0); lane_count]
   var visited = Marks(plan.section, plan.lens, ring), crew = Crew<T> { x: zeros, y: zeros }
   var block = Block<T> { x: [zeros; block_steps], y: [zeros; block_steps] }
@@ -207,12 +255,15 @@ pub simd fn trace_ring<T: Word>(plan: Plan, ring: Ring, finished: fn(take Trace)
     for _ in 0..plan.tick / block_steps {
       crew.hire(edit visited)
       if crew.busy == 0 { return }
-      crew.sample(rough, radius)
-      rule.specialized(known => crew.advance(known, reach_x, reach_y, edit block))
-      crew.mark(edit block, edit visited, finished)
+      each_lane(crew.run_block(course, edit block, edit visited), lane => {
+        step = block.ends[lane]
+        end = State { x: block.x[step][lane].widened(), y: block.y[step][lane].widened() }
+        finished(crew.retire(lane, end, crew.now + step + 1))
+      })
+
       crew.now += block_steps
     }
 
-    crew.tick(plan, F32(limit * limit), finished)
+    crew.tick(plan, F32(limit * limit), edit block.has_marked, finished)
   }
 }
