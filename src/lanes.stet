@@ -14,7 +14,8 @@ pub trait Word: Plain {
   plus(self, other: Self) -> Self
   minus(self, other: Self) -> Self
   shifted(self, shift: Shift) -> Self
-  is_within(self, reach: Self) -> Bool
+  unsigned(self) -> u32
+  is_below(self, limit: Self) -> Bool  // As unsigned numbers.
 }
 
 pub i16 is Word {
@@ -24,9 +25,8 @@ pub i16 is Word {
   inline fn plus(self, other: i16) -> i16 { self +% other }
   inline fn minus(self, other: i16) -> i16 { self -% other }
   inline fn shifted(self, shift: Shift) -> i16 { self >> min(shift, 15) }
-  inline fn is_within(self, reach: i16) -> Bool {
-    u16.wrap(self +% reach) <= u16.wrap(reach +% reach)
-  }
+  inline fn unsigned(self) -> u32 { u16.wrap(self) }
+  inline fn is_below(self, limit: i16) -> Bool { u16.wrap(self) < u16.wrap(limit) }
 }
 
 pub i32 is Word {
@@ -36,10 +36,20 @@ pub i32 is Word {
   inline fn plus(self, other: i32) -> i32 { self +% other }
   inline fn minus(self, other: i32) -> i32 { self -% other }
   inline fn shifted(self, shift: Shift) -> i32 { self >> shift }
-  inline fn is_within(self, reach: i32) -> Bool {
-    u32.wrap(self +% reach) <= u32.wrap(reach +% reach)
-  }
+  inline fn unsigned(self) -> u32 { u32.wrap(self) }
+  inline fn is_below(self, limit: i32) -> Bool { u32.wrap(self) < u32.wrap(limit) }
 }
+
+// The coordinates from `low` on. A lane's offset from `low` is unsigned, so one test covers both
+// ends, and a span can be longer than the largest T.
+pub data Span<T> { low: T, size: T }
+
+pub fn span<T: Word>(low: Int, size: Size) -> Span<T> {
+  Span { low: T.narrowed(low), size: T.narrowed(low + size).minus(T.narrowed(low)) }
+}
+
+pub inline fn Span.offset_of<T: Word>(self, value: T) -> T { value.minus(@low) }
+pub inline fn Span.has<T: Word>(self, value: T) -> Bool { @offset_of(value).is_below(@size) }
 
 // A state that's no further out than this has coordinates that fit in a T.
 pub fn safe_radius<T: Word>(lens: Lens) -> F64 {
@@ -48,8 +58,10 @@ pub fn safe_radius<T: Word>(lens: Lens) -> F64 {
   min(in_x, (largest - lens.rest.y.abs()) / lens.stretch)
 }
 
+type Sign = Int where -1 <= it <= 1
+
 // A pull with its trim spelled out: the sign is 1 or -1 to add or subtract the finer copy, or 0.
-pub data FlatPull { shift: Shift, finer: Shift, sign: Int }
+pub data FlatPull { shift: Shift, finer: Shift, sign: Sign }
 pub data Rule { on_x: FlatPull, on_y: FlatPull }
 
 fn flat(pull: Pull) -> FlatPull {
@@ -80,20 +92,25 @@ pub inline fn Rule.specialized(self, run: fn(Rule)) {
   @on_x.with_known_sign(on_x => @on_y.with_known_sign(on_y => run(Rule { on_x, on_y })))
 }
 
-inline fn FlatPull.of<T: Word>(self, value: T) -> T {
-  copied = value.shifted(@shift)
-  if @sign == 0 {
-    copied
-  } else if @sign > 0 {
-    copied.plus(value.shifted(@finer))
+inline fn FlatPull.plus_finer<T: Word>(self, sum: T, value: T, sign: Sign) -> T {
+  if sign == 0 {
+    sum
+  } else if sign > 0 {
+    sum.plus(value.shifted(@finer))
   } else {
-    copied.minus(value.shifted(@finer))
+    sum.minus(value.shifted(@finer))
   }
 }
 
+// The copies are added one at a time, so that the first addition overlaps the second shift.
 pub inline fn Rule.step<T: Word, n>(self, edit x: [T; n], edit y: [T; n]) {
-  for k in 0..n { x[k] = x[k].minus(@on_x.of(y[k])) }
-  for k in 0..n { y[k] = y[k].plus(@on_y.of(x[k])) }
+  for k in 0..n {
+    x[k] = @on_x.plus_finer(x[k].minus(y[k].shifted(@on_x.shift)), y[k], -@on_x.sign)
+  }
+
+  for k in 0..n {
+    y[k] = @on_y.plus_finer(y[k].plus(x[k].shifted(@on_y.shift)), x[k], @on_y.sign)
+  }
 }
 
 // A lens in single precision, which is quicker but not exact.

@@ -2,82 +2,88 @@
 //
 // To share a hunt among cores, a section is cut into rings, which orbits seldom leave. Each has a
 // bitmap of its own, in which the other rings' states start as visited.
+import masks
+import ./lanes { RoughLens }
 import ./lens { Lens }
 import ./oscillator { State }
 import ./section { Section }
-import ./window { Visit }
 
 // One of `count` rings, from the inside out.
 pub data Ring { index: Size, count: Size }
 
-pub type Marks {
-  half_height: Size,
-  width: Size,
-  lefts: List<i32>,
-  row_words: Size,
-  words: List<u64>,
-  full_words: Size = 0,  // The words before this one have no unvisited states.
+inline fn Ring.index_at(self, rough: RoughLens, x: i32, y: i32) -> Int {
+  min(rough.squared_radius(x, y).to_int_clamped(0, 1 << 20), @count - 1)
 }
 
-// A ring's area, and so its number of steps, grows as the square of its radius.
-fn Ring.owns(self, position: Int, positions: Int) -> Bool {
-  from_middle = 2 * position + 1 - positions
-  from_middle * from_middle * @count / (positions * positions) == @index
+pub type Marks {
+  row_words: Int where 0 <= it <= 1 << 26,
+  words: List<u64>,
+  is_shared: Bool,
+
+  // The starts are taken a row at a time. The cursor goes round a row's words, from the outside in,
+  // and takes one from each. So the lanes are on different orbits, and the longest begin early.
+  row: Size = 0,
+  word: Size = 0,
+  has_found: Bool = false,  // In this time round the row.
+}
+
+// Rings have equal areas, and so about as many steps. A word whose ends are in one ring is all
+// given to that ring.
+simd fn keep_to_ring(edit words: [u64], row_words: Size, section: Section, lens: Lens, ring: Ring) {
+  rough = RoughLens(lens, F64(ring.count).sqrt() / max(section.outer_radius(lens), 1.0))
+  for row in 0..section.height() {
+    start = section.state_at(0, row)
+    var first = ring.index_at(rough, start.x, start.y)
+    for column, edit word in words[row * row_words..(row + 1) * row_words] {
+      x = i32(start.x + 64 * column)
+      next = ring.index_at(rough, x + 64, start.y)
+      word = if first != next {
+        masks.bitmask_x64(k => ring.index_at(rough, x +% i32(k), start.y) != ring.index)
+      } else if first != ring.index {
+        u64.max_value()
+      } else {
+        0
+      }
+
+      first = next
+    }
+  }
 }
 
 pub fn Marks.new(section: Section, lens: Lens, ring: Ring) -> Marks {
   row_words = section.width.ceil_div(64)
-  rows = section.lefts.size
-  is_cut_by_rows = not section.is_strip and lens.stretch < 1.0
-  var row = List.filled_by(row_words, column => {
-    if is_cut_by_rows or ring.owns(column, row_words) { u64(0) } else { u64.max_value() }
-  })
+  var words = List.filled(row_words * section.height(), u64(0))
+  if ring.count > 1 { keep_to_ring(edit words, row_words, section, lens, ring) }
+  Marks { row_words, words, is_shared: ring.count > 1, word: row_words }
+}
 
-  // The bits past a row's end start as visited too, so that the search needs no test for them.
-  if section.width % 64 != 0 {
-    row[row_words - 1] |= u64.max_value() <<% (section.width % 64)
-  }
+// Marks a state, and returns whether it was unvisited.
+pub inline fn Marks.visit(edit self, column: u32, row: u32) -> Bool {
+  edit word = @words[Int(row) * @row_words + Int(column >> 6)]
+  if ((word >> (column & 63)) & 1) != 0 { return false }
+  word |= u64(1) << (column & 63)
+  true
+}
 
-  var words = List<u64>()
-  words.reserve(rows * row_words)
-  for index in 0..rows {
-    if is_cut_by_rows and not ring.owns(index, rows) {
-      words.grow_by(row_words, u64.max_value())
-    } else {
-      words.extend(row)
+// Marks a start that's still unvisited, and returns it. Another ring's trace can end at any
+// of this one's states, so then they're all starts.
+pub inline fn Marks.visit_next(edit self, section: Section) -> State? {
+  while @row < section.height() {
+    starts = if @is_shared { section.width } else { section.row_starts[@row] }
+    while @word > 0 {
+      @word -= 1
+      edit word = @words[@row * @row_words + @word]
+      column = 64 * @word + (~word).trailing_zeros()
+      if word != u64.max_value() and column < starts {
+        word |= word + 1
+        @has_found = true
+        return section.state_at(column, @row)
+      }
     }
+
+    if not @has_found { @row += 1 }
+    (@word, @has_found) = (@row_words, false)
   }
 
-  Marks {
-    half_height: section.half_height,
-    width: section.width,
-    lefts: section.lefts,
-    row_words,
-    words,
-  }
-}
-
-// y has to be in one of the section's rows.
-pub inline fn Marks.visit(edit self, x: i32, y: i32) -> Visit {
-  row = Int(y) + @half_height
-  column = Int(x) - Int(@lefts[row])
-  if not (0 <= column < @width) { return :outside }
-
-  bit = u64(1) << (column & 63)
-  edit word = @words[row * @row_words + (column >> 6)]
-  if (word & bit) != 0 { return :again }
-  word |= bit
-  :first
-}
-
-// Marks the first state that's still unvisited, and returns it.
-pub inline fn Marks.visit_next(edit self) -> State? {
-  while (try @words.get(@full_words)) == u64.max_value() { @full_words += 1 }
-
-  edit word = @words[@full_words]
-  bit = (~word).trailing_zeros()
-  word |= word + 1
-  row = @full_words / @row_words
-  column = @full_words % @row_words * 64 + bit
-  State { x: i32(@lefts[row] + column), y: i32(row - @half_height) }
+  none
 }

@@ -1,22 +1,25 @@
 // A set of states that every orbit through the window has to pass, so a hunt need mark only these.
 //
 // Through the lens, a step turns a state by a fixed angle, and rounding nudges it by a bounded
-// amount. So each state comes close to the x axis within a few dozen steps, forward or back, and a
-// thin strip along that axis is such a set. If the turn is slow, or close to a simple fraction of a
-// circle, the strip is too thick to help, and the window itself is used.
+// amount. So each state comes close to the positive x axis within a few dozen steps, forward or
+// back, and a thin strip along it is such a set. If the turn is slow, or close to a simple fraction
+// of a circle, the strip is too thick to help, and the window itself is used.
 import math { pi }
 import ./lens { Lens }
 import ./oscillator { State, Tuning }
 import ./window { Radius }
 
-// Row n has y = n - half_height, and `width` values of x, starting from lefts[n].
+// The states with x from `left` on, and y from `bottom` on.
 pub type Section {
   pub readonly is_strip: Bool,
-  pub readonly half_height: Size,
+  pub readonly left: i32,
+  pub readonly bottom: i32,
   pub readonly width: Size,
-  pub readonly lefts: List<i32>,
 
-  // Each state of the window is at most this many steps before or after one of the section.
+  // For each row, how many states traces have to start from. The rest are too far out to matter.
+  pub readonly row_starts: List<Size>,
+
+  // Each state of the window is at most this many steps before or after one of those starts.
   pub readonly lag: Size,
 }
 
@@ -52,11 +55,11 @@ fn errors_in_y(tuning: Tuning, turn: F64) -> List<F64> {
   errors
 }
 
-// The angle from one state to another that's `steps` away, if half a circle counts as nothing.
+// The angle between two states that are `steps` apart.
 type Gap { steps: Int, angle: F64 }
 type Strip { half_height: F64, lag: Size }
 
-// A run of `ahead.steps + behind.steps` states cuts the half circle into gaps of just those two
+// A run of `ahead.steps + behind.steps` states cuts the circle into gaps of just those two
 // kinds (the three-distance theorem). The axis lies in one, and the strip has to hold the state at
 // one of its ends. The window's state is in the middle of the run, where the errors start from.
 fn strip_for(ahead: Gap, behind: Gap, amplitude: F64, errors: [F64]) -> Strip {
@@ -75,20 +78,23 @@ fn strip_for(ahead: Gap, behind: Gap, amplitude: F64, errors: [F64]) -> Strip {
 }
 
 // The thinnest strip that's sure to catch a swing whose y has at most this amplitude.
-fn thinnest_strip(tuning: Tuning, amplitude: F64) -> Strip {
+fn thinnest_strip(tuning: Tuning, amplitude: F64) -> Strip? {
   gains = lens.average(tuning.on_x).gain * lens.average(tuning.on_y).gain
   turn = 2.0 * (gains.sqrt() / 2.0).asin()
   errors = errors_in_y(tuning, turn)
-  var ahead = Gap { steps: 1, angle: turn }, behind = Gap { steps: 1, angle: pi - turn }
-  var best = Strip { half_height: amplitude, lag: 0 }
+  var ahead = Gap { steps: 1, angle: turn }, behind = Gap { steps: 1, angle: 2.0 * pi - turn }
+  var best: Strip? = none
   loop {
     count = ahead.steps + behind.steps
-    if count / 2 > longest_lag or errors[count / 2] >= best.half_height { return best }
+    thinnest = best?.half_height else F64.infinity()
+    if count / 2 > longest_lag or errors[count / 2] >= thinnest { return best }
 
-    // Most runs can be ruled out by their widest gap alone.
-    if amplitude * (max(ahead.angle, behind.angle) / 2.0).sin() < 0.9 * best.half_height {
+    // Across a wider gap, a state could have a small y and be on the wrong side. Most other runs
+    // can be ruled out by their widest gap alone.
+    widest = max(ahead.angle, behind.angle)
+    if widest < pi / 2.0 and amplitude * (widest / 2.0).sin() < 0.9 * thinnest {
       strip = strip_for(ahead, behind, amplitude, errors)
-      if strip.half_height < best.half_height { best = strip }
+      if strip.half_height < thinnest { best = strip }
     }
 
     if ahead.angle > behind.angle {
@@ -99,52 +105,64 @@ fn thinnest_strip(tuning: Tuning, amplitude: F64) -> Strip {
   }
 }
 
-fn whole(number: F64) -> Int {
-  number.to_int() else panic("a strip is smaller than its window")
-}
+fn whole(number: F64) -> Int { number.to_int() else panic("a strip is near its window") }
 
-pub fn Section.new(tuning: Tuning, radius: Radius) -> Section {
+// Returns none unless the strip would have fewer states than the window.
+fn strip_section(tuning: Tuning, radius: Radius) -> Section? {
   lens = Lens(tuning)
   corner = corner_radius(lens, radius)
-  strip = thinnest_strip(tuning, corner * lens.stretch)
+  strip = try thinnest_strip(tuning, corner * lens.stretch)
 
-  // Both have a margin for the errors of floats.
-  half_height = (strip.half_height + lens.rest.y.abs() + 0.01).floor()
-  half_width = ((corner + F64(strip.lag) * lens.drift) / lens.stretch + 1.01).floor()
-  side = 2 * radius + 1
-  if (2.0 * half_height + 1.0) * (2.0 * half_width + 1.0) >= F64(side * side) {
-    lefts = List.filled(side, i32(-radius))
-    return Section { is_strip: false, half_height: radius, width: side, lefts, lag: 0 }
-  }
+  // On the way to the strip, a state can drift outward, or a little past the centre. The axis leans
+  // as the ellipses do. Each bound has a margin for the errors of floats.
+  drift = F64(strip.lag) * lens.drift
+  (lean, reach) = (lens.shear * strip.half_height, (corner + drift) / lens.stretch + 0.01)
+  left = (lens.rest.x - drift / lens.stretch - lean - 0.01).ceil()
+  width = (lens.rest.x + reach + lean).floor() + 1.0 - left
+  bottom = (lens.rest.y - strip.half_height - 0.01).ceil()
+  height = (lens.rest.y + strip.half_height + 0.01).floor() + 1.0 - bottom
+  if width * height >= F64(2 * radius + 1).powi(2) { return none }
 
-  // The strip leans as the ellipses do.
-  lefts = List.filled_by(2 * whole(half_height) + 1, row => {
-    middle = lens.rest.x + lens.shear * (F64(row) - half_height - lens.rest.y)
-    i32(whole(middle.round() - half_width))
+  row_starts = List.filled_by(whole(height), row => {
+    right = lens.rest.x + reach + lens.shear * (bottom + F64(row) - lens.rest.y)
+    Size(whole(min(right.floor() + 1.0 - left, width)))
   })
 
   Section {
     is_strip: true,
-    half_height: whole(half_height),
-    width: 2 * whole(half_width) + 1,
-    lefts,
+    left: try i32.of(whole(left)),
+    bottom: try i32.of(whole(bottom)),
+    width: whole(width),
+    row_starts,
     lag: strip.lag,
   }
 }
 
-pub fn Section.size(self) -> Int { @width * @lefts.size }
+pub fn Section.new(tuning: Tuning, radius: Radius) -> Section {
+  (side, low) = (2 * radius + 1, i32(-radius))
+  strip_section(tuning, radius) else Section {
+    is_strip: false,
+    left: low,
+    bottom: low,
+    width: side,
+    row_starts: List.filled(side, side),
+    lag: 0,
+  }
+}
 
-// No x in the section is further than this from 0.
-pub fn Section.reach_x(self) -> Int {
-  @lefts.map(left => max(-Int(left), left + @width - 1)).max() else 0
+pub fn Section.height(self) -> Size { @row_starts.size }
+pub fn Section.size(self) -> Int { @width * @height() }
+
+pub inline fn Section.state_at(self, column: Int, row: Int) -> State {
+  State { x: i32(@left + column), y: i32(@bottom + row) }
 }
 
 // No state of the section is further out than this.
 pub fn Section.outer_radius(self, lens: Lens) -> F64 {
   var largest = 0.0
-  for row, left in @lefts {
-    for x in [left, i32(left + @width - 1)] {
-      largest = max(largest, lens.radius_of(State { x, y: i32(row - @half_height) }))
+  for column in [0, @width - 1] {
+    for row in [0, @height() - 1] {
+      largest = max(largest, lens.radius_of(@state_at(column, row)))
     }
   }
 

@@ -2,7 +2,7 @@ import ./hunt
 import ./plain { tuned }
 
 fn Section.has(self, state: State) -> Bool {
-  @lefts.get(state.y + @half_height) is some(left) and 0 <= Int(state.x) - left < @width
+  @row_starts.get(Int(state.y) - @bottom) is some(starts) and 0 <= Int(state.x) - @left < starts
 }
 
 fn is_caught(section: Section, tuning: Tuning, start: State) -> Bool {

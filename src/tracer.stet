@@ -3,8 +3,9 @@
 // Each lane starts from an unvisited state, and marks the section's states as it passes them. It
 // stops at one that's marked already. Orbits never merge, so that's where a trace began: this one,
 // or another on the same orbit. The traces thus cover each orbit once, end to end.
+import hint
 import masks
-import ./lanes { RoughLens, Rule, Word, each_lane }
+import ./lanes { RoughLens, Rule, Span, Word, each_lane }
 import ./lens { Lens }
 import ./marks { Marks, Ring }
 import ./orbit { Budget }
@@ -13,7 +14,9 @@ import ./section { Section }
 import ./trace { Stop, Trace }
 import ./window { Radius }
 
-const lane_count = 64
+// When the starts run out, the few long traces that are left move to a crew that's quicker to step.
+const full_crew = 64
+const last_crew = 32
 
 // The lanes take this many steps between looks at the bitmap, and at their radii.
 pub const block_steps = 16
@@ -63,31 +66,118 @@ type Walker {
   stops: List<Stop> = [],
 }
 
-// The masks have a bit for each lane.
-type Crew<T> {
-  x: [T; lane_count],
-  y: [T; lane_count],
-  least: [F32; lane_count] = [0.0; lane_count],
-  most: [F32; lane_count] = [0.0; lane_count],
+// n lanes, and masks with a bit for each.
+type Crew<T, n> {
+  x: [T; n],
+  y: [T; n],
+  least: [F32; n],
+  most: [F32; n],
+  walkers: List<Walker>,
   busy: u64 = 0,
   seen_inside: u64 = 0,
+  has_marked: u64 = 0,  // Since the last tick.
   now: Int = 0,
-  walkers: List<Walker> = List.filled(lane_count, Walker {}),
+
+  // Where the lanes were after each step of the last block, as offsets into the section. A lane's
+  // hits have a bit for each step that landed in it, and its end is the one that was visited.
+  columns: [[T; n]; block_steps],
+  rows: [[T; n]; block_steps],
+  hits: [u16; n],
+  ends: [Step; n],
 }
 
-// The states after each step of a block. A lane's hits have a bit for each that may be in the
-// section.
-type Block<T> {
-  x: [[T; lane_count]; block_steps],
-  y: [[T; lane_count]; block_steps],
-  hits: [u16; lane_count] = [0; lane_count],
-  ends: [Step; lane_count] = [0; lane_count],
-  has_marked: [Bool; lane_count] = [false; lane_count],  // Since the last tick.
+fn idle_crew<T: Word, n>() -> Crew<T, n> {
+  zeros = [T.narrowed(0); n]
+  Crew {
+    x: zeros,
+    y: zeros,
+    least: [0.0; n],
+    most: [0.0; n],
+    walkers: List.filled(n, Walker {}),
+    columns: [zeros; block_steps],
+    rows: [zeros; block_steps],
+    hits: [0; n],
+    ends: [0; n],
+  }
 }
 
-inline fn Crew.hire<T: Word>(edit self, edit visited: Marks) {
-  while @busy != u64.max_value() and visited.visit_next() is some(start) {
-    lane = masks.first_set_bit(~@busy) & 63
+// What the lanes need of a plan.
+type Course<T> {
+  rule: Rule,
+  rough: RoughLens,
+  window: Span<T>,
+  columns: Span<T>,
+  rows: Span<T>,
+  limit: F32,  // A lane that's within this squared radius at one tick is safe until the next.
+}
+
+inline fn lanes_where<n>(is_set: fn(Int) -> Bool) -> u64 {
+  if n == full_crew { masks.bitmask_x64(is_set) } else { masks.bitmask_x32(is_set) }
+}
+
+inline fn Crew.sample<T: Word, n>(edit self, course: Course<T>) {
+  for k in 0..n {
+    squared = course.rough.squared_radius(@x[k].widened(), @y[k].widened())
+    @least[k] = if squared < @least[k] { squared } else { @least[k] }
+    @most[k] = if squared > @most[k] { squared } else { @most[k] }
+  }
+
+  @seen_inside |= lanes_where<n>(k => course.window.has(@x[k]) & course.window.has(@y[k]))
+}
+
+inline fn Crew.advance<T: Word, n>(edit self, rule: Rule, course: Course<T>) {
+  (across, up) = (course.columns, course.rows)
+  var x = @x, y = @y, hits = [u16(0); n]
+  for step in 0..block_steps {
+    rule.step(edit x, edit y)
+    for k in 0..n {
+      (@columns[step][k], @rows[step][k]) = (across.offset_of(x[k]), up.offset_of(y[k]))
+      hits[k] = if across.has(x[k]) & up.has(y[k]) { hits[k] +% (u16(1) << step) } else { hits[k] }
+    }
+  }
+
+  (@x, @y, @hits) = (x, y, hits)
+}
+
+// Returns the lanes that met a visited state. It takes every lane's first hit, then every lane's
+// second, and so on, which leaves few branches to mispredict.
+inline fn Crew.mark<T: Word, n>(edit self, edit visited: Marks) -> u64 {
+  var going = @busy, pending = going & lanes_where<n>(k => @hits[k] != 0)
+  @has_marked |= pending
+  while pending != 0 {
+    each_lane(pending, lane => {
+      step = masks.first_set_bit(@hits[lane])
+      if not visited.visit(@columns[step][lane].unsigned(), @rows[step][lane].unsigned()) {
+        hint.cold_path()
+        going &= ~(u64(1) << lane)
+        @ends[lane] = step
+      }
+    })
+
+    for k in 0..n { @hits[k] &= @hits[k] -% 1 }
+    pending = going & lanes_where<n>(k => @hits[k] != 0)
+  }
+
+  @busy & ~going
+}
+
+// Runs blocks until some lanes' traces end, and returns those, or until the next tick. This is
+// where a hunt spends its time, so it calls nothing.
+simd fn Crew.run<T: Word, n>(edit self, course: Course<T>, tick: Int, edit visited: Marks) -> u64 {
+  while @now < tick {
+    @sample(course)
+    @now += block_steps
+    course.rule.specialized(known => @advance(known, course))
+    ended = @mark(edit visited)
+    if ended != 0 { return ended }
+  }
+
+  0
+}
+
+inline fn Crew.hire<T: Word, n>(edit self, section: Section, edit visited: Marks) {
+  while @busy != u64.max_value() >> (64 - n) and visited.visit_next(section) is some(start) {
+    lane = masks.first_set_bit(~@busy)
     @busy |= u64(1) << lane
     @seen_inside &= ~(u64(1) << lane)
     (@x[lane], @y[lane]) = (T.narrowed(start.x), T.narrowed(start.y))
@@ -97,7 +187,7 @@ inline fn Crew.hire<T: Word>(edit self, edit visited: Marks) {
   }
 }
 
-inline fn Crew.retire<T: Word>(edit self, lane: masks.Lane64, end: State?, time: Int) -> Trace {
+inline fn Crew.retire<T: Word, n>(edit self, lane: masks.Lane64, end: State?, time: Int) -> Trace {
   @busy &= ~(u64(1) << lane)
   edit walker = @walkers[lane]
   steps = time - walker.began
@@ -113,112 +203,13 @@ inline fn Crew.retire<T: Word>(edit self, lane: masks.Lane64, end: State?, time:
   }
 }
 
-inline fn Crew.sample<T: Word>(edit self, rough: RoughLens, radius: T) {
-  for k in 0..lane_count {
-    squared = rough.squared_radius(@x[k].widened(), @y[k].widened())
-    @least[k] = if squared < @least[k] { squared } else { @least[k] }
-    @most[k] = if squared > @most[k] { squared } else { @most[k] }
-  }
-
-  @seen_inside |= masks.bitmask_x64(k => @x[k].is_within(radius) & @y[k].is_within(radius))
-}
-
-// Rows of 64 bytes are what get a function its copy for AVX-512.
-const half_count = lane_count / 2
-
-inline fn halves<T: Word>(all: [T; lane_count]) -> [[T; half_count]; 2] {
-  var rows = [[all[0]; half_count]; 2]
-  for half in 0..2 {
-    for k in 0..half_count { rows[half][k] = all[half * half_count + k] }
-  }
-
-  rows
-}
-
-// Narrow lanes are only used for a strip, which few states miss by their x alone.
-inline fn Crew.advance<T: Word>(
-  edit self,
-  rule: Rule,
-  reach_x: T,
-  reach_y: T,
-  edit block: Block<T>,
-) {
-  is_narrow = T.largest() < i32.max_value()
-  var x = halves(@x), y = halves(@y), hits = [[u16(0); half_count]; 2]
-  for step in 0..block_steps {
-    for half in 0..2 {
-      rule.step(edit x[half], edit y[half])
-      for k in 0..half_count {
-        (block.x[step][half * half_count + k], block.y[step][half * half_count + k]) =
-          (x[half][k], y[half][k])
-      }
-
-      for k in 0..half_count {
-        is_hit = y[half][k].is_within(reach_y) & (is_narrow or x[half][k].is_within(reach_x))
-        hits[half][k] = if is_hit { hits[half][k] +% (u16(1) << step) } else { hits[half][k] }
-      }
-    }
-  }
-
-  for half in 0..2 {
-    for k in 0..half_count { block.hits[half * half_count + k] = hits[half][k] }
-  }
-
-  (@x, @y) = (block.x[block_steps - 1], block.y[block_steps - 1])
-}
-
-// Takes every lane's first hit, then every lane's second, and so on. That leaves few branches to
-// mispredict.
-// Returns the lanes that met a visited state. Their ends say after which step.
-inline fn Block.mark<T: Word>(edit self, busy: u64, edit visited: Marks) -> u64 {
-  var going = busy
-  loop {
-    pending = going & masks.bitmask_x64(k => @hits[k] != 0)
-    if pending == 0 { return busy & ~going }
-    each_lane(pending, lane => {
-      step = @hits[lane].trailing_zeros() & (block_steps - 1)
-      match visited.visit(@x[step][lane].widened(), @y[step][lane].widened()) {
-        :first => @has_marked[lane] = true
-        :again => {
-          going &= ~(u64(1) << lane)
-          @ends[lane] = step
-        }
-        :outside => {}
-      }
-    })
-
-    for k in 0..lane_count { @hits[k] &= @hits[k] -% 1 }
-  }
-}
-
-// What the lanes need of a plan.
-type Course<T> { rule: Rule, rough: RoughLens, radius: T, reach_x: T, reach_y: T }
-
-simd fn Crew.run_block<T: Word>(
-  edit self,
-  course: Course<T>,
-  edit block: Block<T>,
-  edit visited: Marks,
-) -> u64 {
-  @sample(course.rough, course.radius)
-  course.rule.specialized(known => @advance(known, course.reach_x, course.reach_y, edit block))
-  block.mark(@busy, edit visited)
-}
-
 // Records stops, further apart as a trace grows, and gives up on a lane that's been away too long.
-fn Crew.tick<T: Word>(
-  edit self,
-  plan: Plan,
-  limit: F32,
-  edit has_marked: [Bool],
-  finished: fn(take Trace),
-) {
-  for lane in 0..lane_count {
-    if ((@busy >> lane) & 1) == 0 { continue }
+fn Crew.tick<T: Word, n>(edit self, plan: Plan, limit: F32, finished: fn(take Trace)) {
+  each_lane(replace(edit @has_marked, 0), lane => { @walkers[lane].quiet_since = @now })
+  each_lane(@busy, lane => {
     if @most[lane] > limit { fail TooFar {} }
 
     edit walker = @walkers[lane]
-    if replace(edit has_marked[lane], false) { walker.quiet_since = @now }
     steps = @now - walker.began
     if steps - (walker.stops.last()?.after else 0) >= min(steps / 16, longest_piece) {
       state = State { x: @x[lane].widened(), y: @y[lane].widened() }
@@ -230,40 +221,68 @@ fn Crew.tick<T: Word>(
     if @now - walker.quiet_since - 3 * plan.section.lag >= plan.budget {
       finished(@retire(lane, none, walker.quiet_since + plan.section.lag + 1))
     }
+  })
+}
+
+// Works until there are no more starts, and no more than `enough` lanes are busy.
+fn Crew.work<T: Word, n>(
+  edit self,
+  plan: Plan,
+  course: Course<T>,
+  enough: Size,
+  edit visited: Marks,
+  finished: fn(take Trace),
+) {
+  var tick = @now - @now % plan.tick + plan.tick
+  loop {
+    @hire(plan.section, edit visited)
+    if @busy.count_ones() <= enough { return }
+    each_lane(@run(course, tick, edit visited), lane => {
+      step = @ends[lane]
+      end = plan.section.state_at(@columns[step][lane].unsigned(), @rows[step][lane].unsigned())
+      finished(@retire(lane, end, @now - block_steps + step + 1))
+    })
+
+    if @now == tick {
+      @tick(plan, course.limit, finished)
+      tick += plan.tick
+    }
   }
+}
+
+fn Crew.shrunk<T: Word, n>(self) -> Crew<T, last_crew> {
+  var few = idle_crew<T, last_crew>(), to = 0
+  each_lane(@busy, from => {
+    (few.x[to], few.y[to], few.walkers[to]) = (@x[from], @y[from], @walkers[from])
+    (few.least[to], few.most[to]) = (@least[from], @most[from])
+    few.seen_inside |= ((@seen_inside >> from) & 1) << to
+    few.has_marked |= ((@has_marked >> from) & 1) << to
+    few.busy |= u64(1) << to
+    to += 1
+  })
+
+  few.now = @now
+  few
 }
 
 // Passes on each trace as it ends.
 pub fn trace_ring<T: Word>(plan: Plan, ring: Ring, finished: fn(take Trace)) {
-  // A lane that's within this radius at one tick is safe until the next, and for a lag either way.
+  // A lane has to stay in range between samples and ticks, and for a lag either way.
   unseen_steps = plan.tick + block_steps + plan.section.lag
   limit = lanes.safe_radius<T>(plan.lens) - F64(unseen_steps) * plan.lens.drift
   if plan.section.outer_radius(plan.lens) >= limit { fail TooFar {} }
 
-  course = Course {
+  course = Course<T> {
     rule: Rule(plan.tuning),
     rough: RoughLens(plan.lens),
-    radius: T.narrowed(plan.radius),
-    reach_x: T.narrowed(plan.section.reach_x()),
-    reach_y: T.narrowed(plan.section.half_height),
+    window: lanes.span(-plan.radius, 2 * plan.radius + 1),
+    columns: lanes.span(plan.section.left, plan.section.width),
+    rows: lanes.span(plan.section.bottom, plan.section.height()),
+    limit: F32(limit * limit),
   }
 
-  zeros = [T.narrowed(0); lane_count]
-  var visited = Marks(plan.section, plan.lens, ring), crew = Crew<T> { x: zeros, y: zeros }
-  var block = Block<T> { x: [zeros; block_steps], y: [zeros; block_steps] }
-  loop {
-    for _ in 0..plan.tick / block_steps {
-      crew.hire(edit visited)
-      if crew.busy == 0 { return }
-      each_lane(crew.run_block(course, edit block, edit visited), lane => {
-        step = block.ends[lane]
-        end = State { x: block.x[step][lane].widened(), y: block.y[step][lane].widened() }
-        finished(crew.retire(lane, end, crew.now + step + 1))
-      })
-
-      crew.now += block_steps
-    }
-
-    crew.tick(plan, F32(limit * limit), edit block.has_marked, finished)
-  }
+  var visited = Marks(plan.section, plan.lens, ring), crew = idle_crew<T, full_crew>()
+  crew.work(plan, course, last_crew, edit visited, finished)
+  var few = crew.shrunk()
+  few.work(plan, course, 0, edit visited, finished)
 }
