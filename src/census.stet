@@ -1,5 +1,5 @@
 // Counts the states that pieces of orbits have in the window.
-import ./lanes { Rule }
+import ./lanes { Rule, Span, Word }
 import ./oscillator { State, Tuning }
 import ./trace { Piece }
 import ./window { Radius }
@@ -30,49 +30,70 @@ pub fn total(counts: [Count]) -> Count {
   sum
 }
 
-simd fn count_batch(
+// An i16 can count this many steps.
+const round_steps = 1 << 14
+
+// A batch has the indexes of its pieces, with the longest last.
+simd fn count_batch<T: Word>(
   rule: Rule,
-  radius: Radius,
+  window: Span<T>,
   pieces: [Piece],
   batch: [Int],
   edit counts: [Count],
 ) {
-  require batch.size <= lane_count
+  require 1 <= batch.size <= lane_count
 
-  var x = [i32(0); lane_count], y = copy x, lengths = copy x, longest: i32 = 0
+  (zero, one) = (T.narrowed(0), T.narrowed(1))
+  var x = [zero; lane_count], y = [zero; lane_count], lengths = [zero; lane_count]
   for k, index in batch {
-    (x[k], y[k], lengths[k]) =
-      (pieces[index].start.x, pieces[index].start.y, i32(pieces[index].steps))
-    longest = max(longest, lengths[k])
+    (x[k], y[k]) = (T.narrowed(pieces[index].start.x), T.narrowed(pieces[index].start.y))
   }
 
-  // As an unsigned number, a row or column before the window is larger than any in it.
-  var inside = [u32(0); lane_count], first = [no_rank; lane_count]
-  (shift, last) = (i32(radius), u32(2 * radius))
-  rule.specialized(
-    known => for step in 0..longest {
-      for k in 0..lane_count {
-        (column, row) = (u32.wrap(x[k] +% shift), u32.wrap(y[k] +% shift))
-        is_inside = (max(column, row) <= last) & (i32(step) < lengths[k])
-        inside[k] = if is_inside { inside[k] +% 1 } else { inside[k] }
-        first[k] = if is_inside { min(first[k], (row <<% 16) | column) } else { first[k] }
-      }
-
-      known.step(edit x, edit y)
+  longest = pieces[batch[batch.size - 1]].steps
+  var first_row = [window.size; lane_count], first_column = [window.size; lane_count]
+  for done in 0..longest by round_steps {
+    for k, index in batch {
+      lengths[k] = T.narrowed((pieces[index].steps - done).clamp(0, round_steps))
     }
-  )
 
-  for k, index in batch { counts[index] = Count { inside: inside[k], first: first[k] } }
+    var inside = [zero; lane_count], step = zero
+    rule.specialized(
+      known => for _ in 0..min(longest - done, round_steps) {
+        for k in 0..lane_count {
+          (column, row) = (window.offset_of(x[k]), window.offset_of(y[k]))
+          counts_now = step.is_below(lengths[k]) & column.is_below(window.size)
+          inside[k] = if counts_now & row.is_below(window.size) {
+            inside[k].plus(one)
+          } else {
+            inside[k]
+          }
+
+          is_lower = counts_now & row.is_below(first_row[k])
+          is_lefter = counts_now & (row == first_row[k]) & column.is_below(first_column[k])
+          first_column[k] = if is_lower | is_lefter { column } else { first_column[k] }
+          first_row[k] = if is_lower { row } else { first_row[k] }
+        }
+
+        known.step(edit x, edit y)
+        step = step.plus(one)
+      }
+    )
+
+    for k, index in batch { counts[index].inside += inside[k].unsigned() }
+  }
+
+  for k, index in batch {
+    if counts[index].inside == 0 { continue }
+    counts[index].first = (first_row[k].unsigned() << 16) | first_column[k].unsigned()
+  }
 }
 
-// The pieces have to come from the tracer, which has seen that they stay in range.
-pub fn count(tuning: Tuning, radius: Radius, pieces: [Piece]) -> List<Count> {
+// The pieces have to come from a tracer with lanes of T or narrower, which has seen that they fit.
+pub fn count<T: Word>(tuning: Tuning, radius: Radius, pieces: [Piece]) -> List<Count> {
   var counts = List.filled(pieces.size, Count {})
   var order = List.filled_by(pieces.size, index => index)
   order.sort_by_int(index => pieces[index].steps)
-  for batch in order.chunks(lane_count) {
-    count_batch(Rule(tuning), radius, pieces, batch, edit counts)
-  }
-
+  (rule, window) = (Rule(tuning), lanes.span<T>(-radius, 2 * radius + 1))
+  for batch in order.chunks(lane_count) { count_batch(rule, window, pieces, batch, edit counts) }
   counts
 }

@@ -5,10 +5,13 @@ import ./lace
 import ./orbit
 import ./oscillator { State }
 import ./ranking { Ornament, Ranking }
-import ./sketch { Easel, Seed }
+import ./sketch { Strand }
 import ./survey { ClosedOrbit, longest_trail }
 import ./trace { Piece, Trace }
 import ./tracer { Plan }
+
+// A closed orbit, by any of its states.
+data Seed { state: State, period: i32, bound: i32 = 0 }
 
 pub type Judge {
   ranking: Ranking,           // It has only scores above 0, until the end.
@@ -23,8 +26,9 @@ const most_waiting = 1 << 16
 // An orbit of this many ticks has enough stops to be sampled from.
 const least_long_ticks = 4
 
-// A longer orbit would hold up its batch for longer than scoring it alone takes.
-const longest_seed = 1 << 18
+// How many short orbits, or long ones, a core takes at a time.
+const seeds_in_job = 1024
+const long_in_job = 256
 
 pub fn Judge.new(top: Size) -> Judge { Judge { ranking: Ranking(top) } }
 
@@ -81,50 +85,62 @@ fn Judge.consider(edit self, plan: Plan, first: census.Rank, period: Int, bound:
 
 fn Judge.cutoff(self) -> Int { max(@ranking.cutoff(), 1) }
 
-fn Judge.decide_seeds(edit self, plan: Plan) {
-  @seeds.sort_by_int(seed => -seed.period)
-  @seeds.parallel_chunks(64 * sketch.lane_count, (_, edit part) => {
-    var easel = Easel()
-    for at in 0..part.size by sketch.lane_count {
-      easel.bound(plan, edit part[at..min(at + sketch.lane_count, part.size)])
-    }
-  })
-
-  // The likeliest winners go first, so that they rule out most of the rest.
-  var seeds = replace(edit @seeds, [])
+// The likeliest winners go first, so that they rule out most of the rest.
+fn Judge.consider_all(edit self, plan: Plan, take seeds: List<Seed>) {
+  seeds.retain(seed => seed.bound >= @cutoff())
   seeds.sort_by_int(seed => -seed.bound)
   for tied in seeds.chunks_by(seed => seed.bound) {
     if tied[0].bound < @cutoff() { break }
     pieces = tied.map(seed => Piece { start: seed.state, steps: seed.period })
-    counts = census.count(plan.tuning, plan.radius, pieces)
+    counts = census.count<i32>(plan.tuning, plan.radius, pieces)
     for index in List.filled_by(tied.size, index => index).sorted_by(index => counts[index].first) {
       @consider(plan, counts[index].first, tied[index].period, tied[index].bound)
     }
   }
 }
 
-// The short orbits set a cutoff, which the long ones then seldom reach.
-fn Judge.decide(edit self, plan: Plan) {
-  @decide_seeds(plan)
-  cutoff = @cutoff()
-  long = replace(edit @long, [])
-  blurs = parallel.map(
-    long,
-    whole => whole.steps <= longest_trail and sketch.is_blur(plan, whole, cutoff),
-  )
-  for index, whole in long {
-    if blurs[index] { continue }
-    if whole.steps <= longest_seed {
-      @seeds.push(seed_of(whole))
-    } else {
-      var pieces = List<Piece>()
-      whole.add_pieces(edit pieces)
-      first = census.total(census.count(plan.tuning, plan.radius, pieces)).first
-      @consider(plan, first, whole.steps, Int.max_value())
-    }
+fn bound_short(plan: Plan, edit seeds: [Seed]) {
+  var strands = List<Strand>()
+  for index, seed in seeds {
+    strands.push(Strand { start: seed.state, steps: seed.period, orbit: i32(index) })
   }
 
-  @decide_seeds(plan)
+  for index, bound in sketch.bounds(plan, strands) { seeds[index].bound = bound }
+}
+
+fn bound_long(plan: Plan, orbits: [Trace], cutoff: Int) -> List<Seed> {
+  var seeds = List<Seed>(), strands = List<Strand>()
+  for whole in orbits {
+    if whole.steps > longest_trail or sketch.is_blur(plan, whole, cutoff) { continue }
+    for piece in whole.pieces() {
+      strands.push(Strand { start: piece.start, steps: i32(piece.steps), orbit: i32(seeds.size) })
+    }
+
+    seeds.push(seed_of(whole))
+  }
+
+  for index, bound in sketch.bounds(plan, strands) { seeds[index].bound = bound }
+  seeds
+}
+
+// The short orbits set a cutoff, which the long ones then seldom reach.
+fn Judge.decide(edit self, plan: Plan) {
+  @seeds.sort_by_int(seed => -seed.period)
+  @seeds.parallel_chunks(seeds_in_job, (_, edit part) => bound_short(plan, edit part))
+  @consider_all(plan, replace(edit @seeds, []))
+
+  (long, cutoff) = (replace(edit @long, []), @cutoff())
+  @consider_all(
+    plan,
+    parallel.map(long.chunks(long_in_job).list(), part => bound_long(plan, part, cutoff)).flatten(),
+  )
+
+  // A score from only a part of an orbit isn't bounded by a sketch of the whole.
+  for whole in long {
+    if whole.steps <= longest_trail { continue }
+    first = census.total(census.count<i32>(plan.tuning, plan.radius, whole.pieces())).first
+    @consider(plan, first, whole.steps, Int.max_value())
+  }
 }
 
 type Enough {}

@@ -68,14 +68,14 @@ inline fn without_dust(inked: Grid) -> Grid {
   kept
 }
 
-// Counts the sides that open cells share with lines of ink.
+// Counts the sides that open cells share with lines of ink. An open cell is part of an open block,
+// so ink can't be both above and below it, or on both its left and its right.
 pub inline fn shore(open: Grid, inked: Grid) -> Int {
   lines = without_dust(inked)
   var sides = 0
   for row in 1..63 {
-    for beside in [lines[row - 1], lines[row + 1], lines[row] <<% 1, lines[row] >> 1] {
-      sides += (open[row] & beside).count_ones()
-    }
+    sides += (open[row] & (lines[row - 1] | lines[row + 1])).count_ones()
+    sides += (open[row] & ((lines[row] <<% 1) | (lines[row] >> 1))).count_ones()
   }
 
   sides

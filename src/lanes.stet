@@ -7,7 +7,7 @@ import ./lens { Lens }
 import ./oscillator { Pull, Shift, State, Tuning }
 
 // The integer in a lane. An i16 does twice as many steps with each instruction.
-pub trait Word: Plain {
+pub trait Word: Plain + Equal {
   largest() -> Int
   narrowed(number: Int) -> Self
   widened(self) -> i32

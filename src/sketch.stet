@@ -10,17 +10,18 @@ import ./oscillator { State }
 import ./trace { Trace }
 import ./tracer { Extent, Plan }
 
-pub const lane_count = 16
+const lane_count = 16
 const run_steps = 8
 
 // A position on the grid counts this many bits of a cell.
 const fraction_bits = 16
 const one_cell = 1 << fraction_bits
 
-// A grid with a byte for each cell, which is quicker to ink than a bit. The extra cell takes the
-// ink of doubtful states.
-const no_cell = 64 * 64
-type Sheet = [u8; no_cell + 64]
+// Cells are numbered row by row. The first is in a corner that's far from any band, so ink that's
+// to be left out can go there.
+const no_cell = 0
+
+inline fn ink_cell(edit rows: [u64], cell: u32) { rows[cell >> 6] |= u64(1) << (cell & 63) }
 
 // Puts an orbit on its grid. The true position is from 0 to `doubt` past the one that `lens` gives.
 type Fit { lens: RoughLens, doubt: u32, inner: F64, outer: F64 }
@@ -31,36 +32,34 @@ inline fn fit(lens: Lens, extent: Extent) -> Fit? {
   most_scale = 1.0 / lace.cell_for(extent.outer - extent.slack)
   error = extent.outer * (most_scale - least_scale) / 2.0
     + lanes.rough_error(lens, extent.outer) * most_scale
-    + 2.0 / F64(one_cell)
+    + 3.0 / F64(one_cell)
   if error >= 0.4 { return none }
 
   scale = (least_scale + most_scale) / 2.0
   Fit {
-    lens: RoughLens(lens, scale * F64(one_cell), (lace.middle - error) * F64(one_cell)),
+    lens: RoughLens(
+      lens,
+      scale * F64(one_cell),
+      (lace.middle - error) * F64(one_cell) + float_base,
+    ),
     doubt: u32((2.0 * error * F64(one_cell)).to_int_clamped(0, one_cell) + 1),
     inner: extent.inner * least_scale,
     outer: min(extent.outer * most_scale, lace.cells_in_radius + error),
   }
 }
 
-inline fn position(number: F32) -> u32 { u32(number.to_int_clamped(0, 64 * one_cell - 1)) }
+// A float from here up to twice as much has no fraction, and its low bits are what it has more.
+const float_base = F64(1 << 23)
+
+inline fn whole_cells(position: u32) -> u32 { (position >> fraction_bits) & 63 }
 
 inline fn cell_at(column: u32, row: u32) -> u32 {
-  ((row >> (fraction_bits - 6)) & 0xfc0) | ((column >> fraction_bits) & 63)
+  ((row >> (fraction_bits - 6)) & 0xfc0) | whole_cells(column)
 }
 
 // How near a position is to the next row or column.
 inline fn overhang(column: u32, row: u32) -> u32 {
   max(column & (one_cell - 1), row & (one_cell - 1))
-}
-
-inline fn inked_cells(sheet: Sheet) -> Grid {
-  var inked = [u64(0); 64]
-  for row in 0..64 {
-    inked[row] = masks.bitmask_x64(k => sheet[64 * row + k] != 0)
-  }
-
-  inked
 }
 
 // Each round follows some of a long orbit's pieces for this many steps.
@@ -76,7 +75,9 @@ pub simd fn is_blur(plan: Plan, whole: Trace, cutoff: Int) -> Bool {
   pieces = whole.stops.size + 1
   used = min(pieces, lane_count)
   spacing = pieces / used
-  var sheet: Sheet = [0; no_cell + 64], cells = [[u32(0); lane_count]; round_steps]
+
+  // A byte for each cell is quicker to ink than a bit.
+  var sheet = [u8(0); 64 * 64], inked = [u64(0); 64], cells = [[u32(0); lane_count]; round_steps]
   var x = [whole.start.x; lane_count], y = [whole.start.y; lane_count]
   for round in 0..min(whole.steps / (4 * used * round_steps) + 1, most_rounds) {
     // The lanes move on to pieces that are still untouched, or else go on from where they are.
@@ -92,58 +93,71 @@ pub simd fn is_blur(plan: Plan, whole: Trace, cutoff: Int) -> Bool {
       known => for step in 0..round_steps {
         known.step(edit x, edit y)
         for k in 0..lane_count {
-          (column, row) = (position(rough.x_of(x[k], y[k])), position(rough.y_of(y[k])))
+          (column, row) = (rough.x_of(x[k], y[k]).bits(), rough.y_of(y[k]).bits())
           is_sure = overhang(column, row) +% fitted.doubt < one_cell
           cells[step][k] = if is_sure { cell_at(column, row) } else { no_cell }
         }
       }
     )
 
-    for k in 0..used {
-      for step in 0..round_steps { sheet[cells[step][k]] = 1 }
+    for row in cells {
+      for cell in row[..used] { sheet[cell] = 1 }
+    }
+
+    for row in 0..64 {
+      inked[row] = masks.bitmask_x64(k => sheet[64 * row + k] != 0)
     }
 
     var open = 0
-    for row in lace.open_cells(inked_cells(sheet), band) { open += row.count_ones() }
+    for row in lace.open_cells(inked, band) { open += row.count_ones() }
     if 2 * open < cutoff { return true }
   }
 
   false
 }
 
-// A closed orbit, by any of its states. The bound is on its score.
-pub data Seed { state: State, period: i32, bound: i32 = i32.max_value() }
+// A piece of one of several closed orbits. A lane may run past its end, since it stays on the
+// orbit.
+pub data Strand { start: State, steps: i32, orbit: i32 }
 
-// Space for a batch to work in. The sheets are blank between batches.
-pub type Easel { sheets: List<Sheet>, doubtful: List<Grid> }
+// The states of n lanes.
+type Row<n> { x: [i32; n], y: [i32; n] }
 
-pub fn Easel.new() -> Easel {
-  Easel {
-    sheets: List.filled(lane_count, [0; no_cell + 64]),
-    doubtful: List.filled(lane_count, [0; 64]),
-  }
+// Any lanes that are left over repeat the first.
+inline fn starts_of<n>(batch: [Strand]) -> Row<n> {
+  var row = Row { x: [batch[0].start.x; n], y: [batch[0].start.y; n] }
+  for k, strand in batch { (row.x[k], row.y[k]) = (strand.start.x, strand.start.y) }
+  row
 }
 
-// The states of a batch's lanes.
-type Row { x: [i32; lane_count], y: [i32; lane_count] }
+// The range of an orbit's rough squared radii.
+type Squares { least: F32 = F32.infinity(), most: F32 = 0.0 }
 
-inline fn extents(lens: Lens, rule: Rule, starts: Row, steps: Int) -> [Extent; lane_count] {
-  rough = RoughLens(lens)
-  var x = starts.x, y = starts.y, least = [F32.infinity(); lane_count], most = [F32(0); lane_count]
-  rule.specialized(
-    known => for _ in 0..steps {
-      known.step(edit x, edit y)
-      for k in 0..lane_count {
-        squared = rough.squared_radius(x[k], y[k])
-        least[k] = if squared < least[k] { squared } else { least[k] }
-        most[k] = if squared > most[k] { squared } else { most[k] }
+const measured_lanes = 32
+
+// A batch has its longest strand first.
+simd fn measure(plan: Plan, batch: [Strand], edit orbits: [Squares]) {
+  require 1 <= batch.size <= measured_lanes
+
+  rough = RoughLens(plan.lens)
+  var at = starts_of<measured_lanes>(batch)
+  var least = [F32.infinity(); measured_lanes], most = [F32(0); measured_lanes]
+  Rule(plan.tuning).specialized(
+    known => for _ in 0..batch[0].steps {
+      for k in 0..measured_lanes {
+        squared = rough.squared_radius(at.x[k], at.y[k])
+        least[k] = if least[k] < squared { least[k] } else { squared }
+        most[k] = if most[k] > squared { most[k] } else { squared }
       }
+
+      known.step(edit at.x, edit at.y)
     }
   )
 
-  var found = [Extent { inner: 0.0, outer: 0.0, slack: 0.0 }; lane_count]
-  for k in 0..lane_count { found[k] = Extent(lens, least[k], most[k], 0) }
-  found
+  for k, strand in batch {
+    edit orbit = orbits[strand.orbit]
+    orbit = Squares { least: min(orbit.least, least[k]), most: max(orbit.most, most[k]) }
+  }
 }
 
 // A lens for each lane, and the largest overhang that leaves no doubt.
@@ -183,14 +197,13 @@ type Run {
   doubtful: u64 = 0,  // The lanes that had a doubtful state.
 }
 
-inline fn Run.take_steps(edit self, rule: Rule, fits: Fits, edit at: Row) {
+inline fn Run.take_steps(edit self, rule: Rule, fits: Fits, edit at: Row<lane_count>) {
   var last = copy @last, before_last = copy @last
   var entered = [u32(0); lane_count], worst = [u32(0); lane_count]
   for step in 0..run_steps {
-    rule.step(edit at.x, edit at.y)
     for k in 0..lane_count {
-      column = position(fits.lens(k).x_of(at.x[k], at.y[k]))
-      row = position(fits.lens(k).y_of(at.y[k]))
+      column = fits.lens(k).x_of(at.x[k], at.y[k]).bits()
+      row = fits.lens(k).y_of(at.y[k]).bits()
       cell = cell_at(column, row)
       (@columns[step][k], @rows[step][k], @cells[step][k]) = (column, row, cell)
       worst[k] = max(worst[k], overhang(column, row))
@@ -198,6 +211,8 @@ inline fn Run.take_steps(edit self, rule: Rule, fits: Fits, edit at: Row) {
       entered[k] = if cell != last[k] { entered[k] +% 1 } else { entered[k] }
       last[k] = cell
     }
+
+    rule.step(edit at.x, edit at.y)
   }
 
   @doubtful = masks.bitmask_x16(k => worst[k] +% fits.doubt[k] >= one_cell)
@@ -209,72 +224,108 @@ inline fn Run.take_steps(edit self, rule: Rule, fits: Fits, edit at: Row) {
   }
 }
 
-inline fn Easel.ink_with_care(edit self, lane: Int, column: u32, row: u32, doubt: u32) {
+// The grids of the orbits that are inked together, one after another: the cells that each is sure
+// to ink, and those that it may.
+type Easel {
+  sure: [u64; 64 * lane_count] = [0; 64 * lane_count],
+  doubtful: [u64; 64 * lane_count] = [0; 64 * lane_count],
+}
+
+inline fn Easel.ink_with_care(edit self, base: u32, column: u32, row: u32, doubt: u32) {
   if overhang(column, row) + doubt < one_cell {
-    @sheets[lane][cell_at(column, row)] = 1
+    ink_cell(edit @sure, base | cell_at(column, row))
     return
   }
 
-  bits = (u64(1) << (column >> fraction_bits)) | (u64(1) << ((column + doubt) >> fraction_bits))
-  @doubtful[lane][row >> fraction_bits] |= bits
-  @doubtful[lane][(row + doubt) >> fraction_bits] |= bits
+  for across in [column, column + doubt] {
+    for up in [row, row + doubt] { ink_cell(edit @doubtful, base | cell_at(across, up)) }
+  }
 }
 
-inline fn Easel.ink(edit self, run: Run, fits: Fits) {
-  edit sheets = @sheets[..lane_count]
+// Here a strand's orbit is the index of its grid, and of its fit.
+simd fn Easel.ink(edit self, rule: Rule, batch: [Strand], orbits: [Fit]) {
+  require 1 <= batch.size <= lane_count
+
+  var at = starts_of<lane_count>(batch), fits = Fits {}, run = Run {}
+  var bases = [u32(0); lane_count], lasts = [[u32(0); lane_count]; 2]
   for k in 0..lane_count {
-    sheets[k][run.last[k]] = 1
-    sheets[k][run.before_last[k]] = 1
+    orbit = (batch.get(k) else batch[0]).orbit
+    fits.set(k, orbits[orbit])
+    bases[k] = u32(orbit * 64 * 64)
   }
 
-  each_lane(run.quick, k => for step in 0..run_steps { sheets[k][run.cells[step][k]] = 1 })
-  each_lane(
-    run.doubtful,
-    k => for step in 0..run_steps {
-      @ink_with_care(k, run.columns[step][k], run.rows[step][k], fits.doubt[k])
-    },
-  )
+  for _ in 0..batch[0].steps.ceil_div(run_steps) {
+    rule.specialized(known => run.take_steps(known, fits, edit at))
+    for k in 0..lane_count {
+      (lasts[0][k], lasts[1][k]) = (bases[k] | run.last[k], bases[k] | run.before_last[k])
+    }
+
+    for cells in lasts {
+      for cell in cells { ink_cell(edit @sure, u16.wrap(cell)) }
+    }
+
+    each_lane(
+      run.quick,
+      k => for step in 0..run_steps {
+        ink_cell(edit @sure, u16.wrap(bases[k] | run.cells[step][k]))
+      },
+    )
+
+    each_lane(
+      run.doubtful,
+      k => for step in 0..run_steps {
+        @ink_with_care(bases[k], run.columns[step][k], run.rows[step][k], fits.doubt[k])
+      },
+    )
+  }
 }
 
-inline fn Easel.bound_of(self, lane: Int, fitted: Fit) -> Int {
-  sure = inked_cells(@sheets[lane])
-  var possible = copy sure
-  for row in 0..64 { possible[row] |= @doubtful[lane][row] }
+simd fn Easel.bound_of(self, grid: Int, fitted: Fit) -> Int {
+  require 0 <= grid < lane_count
+
+  var sure = [u64(0); 64], possible = [u64(0); 64]
+  for row in 0..64 {
+    sure[row] = @sure[64 * grid + row]
+    possible[row] = sure[row] | @doubtful[64 * grid + row]
+  }
+
   lace.shore(lace.open_cells(sure, lace.band_cells(fitted.inner, fitted.outer)), possible)
 }
 
-// Sets the bounds of a batch. It takes as long as the longest period, since a closed orbit can go
-// round again.
-pub simd fn Easel.bound(edit self, plan: Plan, edit batch: [Seed]) {
-  require 1 <= batch.size <= lane_count
+fn longest_first(edit strands: [Strand]) { strands.sort_by_int(strand => -strand.steps) }
 
-  rule = Rule(plan.tuning)
-  var at = Row { x: [batch[0].state.x; lane_count], y: [batch[0].state.y; lane_count] }, steps = 0
-  for k, seed in batch {
-    (at.x[k], at.y[k]) = (seed.state.x, seed.state.y)
-    steps = max(steps, seed.period)
-  }
+// Returns a bound on the score of each orbit. The strands cover them, from orbit 0 up.
+pub fn bounds(plan: Plan, strands: [Strand]) -> List<i32> {
+  count = Int(strands.last()?.orbit else -1) + 1
+  var squares = List.filled(count, Squares {}), sorted = copy strands
+  longest_first(edit sorted)
+  for batch in sorted.chunks(measured_lanes) { measure(plan, batch, edit squares) }
 
-  var fits = Fits {}, fitted: [Fit?; lane_count] = [none; lane_count]
-  for k, extent in extents(plan.lens, rule, at, steps)[..batch.size] {
+  var found = List.filled(count, i32.max_value()), wide = List<(Fit, [Strand])>()
+  for pieces in strands.chunks_by(strand => strand.orbit) {
+    orbit = pieces[0].orbit
+    extent = Extent(plan.lens, squares[orbit].least, squares[orbit].most, 0)
     if lace.is_thin(extent.outer - extent.inner, extent.outer - extent.slack) {
-      batch[k].bound = 0
-    } else if fit(plan.lens, extent) is some(one) {
-      fits.set(k, one)
-      fitted[k] = one
+      found[orbit] = 0
+    } else if fit(plan.lens, extent) is some(fitted) {
+      wide.push((fitted, pieces))
     }
   }
 
-  if fitted.all(one => one is none) { return }
-  var run = Run {}
-  for _ in 0..steps.ceil_div(run_steps) {
-    rule.specialized(known => run.take_steps(known, fits, edit at))
-    @ink(run, fits)
+  for group in wide.chunks(lane_count) {
+    sorted.clear()
+    for grid, (_, pieces) in group {
+      for piece in pieces { sorted.push(Strand { ..piece, orbit: i32(grid) }) }
+    }
+
+    longest_first(edit sorted)
+    var easel = Easel {}
+    fits = group.map(pair => pair.0)
+    for batch in sorted.chunks(lane_count) { easel.ink(Rule(plan.tuning), batch, fits) }
+    for grid, (fitted, pieces) in group {
+      found[pieces[0].orbit] = i32(easel.bound_of(grid, fitted))
+    }
   }
 
-  for k in 0..lane_count {
-    if fitted[k] is some(one) { batch[k].bound = i32(@bound_of(k, one)) }
-    @sheets[k].fill(0)
-    @doubtful[k].fill(0)
-  }
+  found
 }

@@ -10,20 +10,24 @@ fn exact_score(plan: Plan, start: State) -> Int {
   lace.score(plan.lens, states)
 }
 
-// Returns the bound and the score of each start that closes.
+// Returns the bound and the score of each start that closes. Each orbit is cut in two strands.
 fn bounds_and_scores(tuning: Tuning, starts: [State]) -> List<(Int, Int)> {
   plan = Plan(tuning, 128, 5000)
-  var seeds = starts.filter_map(state => {
-    :closed(period) = orbit.fate_of(tuning, state, plan.budget) else return none
-    Seed { state, period: i32(period) }
-  })
+  var strands = List<Strand>(), scores = List<Int>()
+  for start in starts {
+    :closed(period) = orbit.fate_of(tuning, start, plan.budget) else continue
+    var later = start
+    for _ in 0..period / 3 {
+      later = plain.step(tuning, later) else panic("the orbit is closed")
+    }
 
-  var easel = Easel()
-  for at in 0..seeds.size by lane_count {
-    easel.bound(plan, edit seeds[at..min(at + lane_count, seeds.size)])
+    strands.push(Strand { start, steps: i32(period / 3), orbit: i32(scores.size) })
+    strands.push(Strand { start: later, steps: i32(period - period / 3), orbit: i32(scores.size) })
+    scores.push(exact_score(plan, start))
   }
 
-  seeds.map(seed => (Int(seed.bound), exact_score(plan, seed.state)))
+  found = bounds(plan, strands)
+  List.filled_by(scores.size, index => (Int(found[index]), scores[index]))
 }
 
 test "no score is above its bound" (tuning: Tuning, index: u8, starts: [(i8, i8); 5]) {

@@ -50,10 +50,10 @@ fn Sweep.join(edit self, plan: Plan) {
   @join_at = 2 * @open.size + batch_size
 }
 
-fn Sweep.settle_near_misses(edit self, plan: Plan) {
+fn Sweep.settle_near_misses<T: Word>(edit self, plan: Plan) {
   var pieces = List<Piece>(), at = 0
   for orbit in @near_misses { orbit.add_pieces(edit pieces) }
-  counts = census.count(plan.tuning, plan.radius, pieces)
+  counts = census.count<T>(plan.tuning, plan.radius, pieces)
   for orbit in take replace(edit @near_misses, []) {
     end = at + orbit.stops.size + 1
     if counts[at..end].any(one => one.inside > 0) { @count(plan, orbit) }
@@ -66,11 +66,11 @@ fn sweep_ring<T: Word>(plan: Plan, top: Size, ring: Ring) -> Sweep {
   tracer.trace_ring<T>(plan, ring, (take one) => {
     found.sort(plan, one)
     if found.open.size >= found.join_at { found.join(plan) }
-    if found.near_misses.size >= batch_size { found.settle_near_misses(plan) }
+    if found.near_misses.size >= batch_size { found.settle_near_misses<T>(plan) }
   })
 
   found.join(plan)
-  found.settle_near_misses(plan)
+  found.settle_near_misses<T>(plan)
   found
 }
 
@@ -84,8 +84,8 @@ fn sweep_with<T: Word>(plan: Plan, top: Size, rings: Size) -> (Tally, List<Ornam
   }
 
   all.join(plan)
-  all.settle_near_misses(plan)
-  all.tally.add(unresolved.tally(plan, all.open))
+  all.settle_near_misses<T>(plan)
+  all.tally.add(unresolved.tally<T>(plan, all.open))
   side = 2 * plan.radius + 1
   all.tally.closed_starts = side * side - all.tally.unresolved_starts
   (all.tally, all.judge.finish(plan))

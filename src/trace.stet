@@ -32,6 +32,12 @@ pub fn Trace.add_pieces(self, edit pieces: List<Piece>) {
   pieces.push(Piece { start: last.state, steps: @steps - last.after })
 }
 
+pub fn Trace.pieces(self) -> List<Piece> {
+  var pieces = List<Piece>()
+  @add_pieces(edit pieces)
+  pieces
+}
+
 fn Trace.append(edit self, next: Trace) {
   @stops.push(Stop { state: next.start, after: @steps })
   for stop in next.stops {

@@ -4,6 +4,7 @@
 // budget is spent or it meets the start of an earlier walk. Its steps thus depend on the order of
 // the orbit's states. The census of each piece says which piece the next walk starts in.
 import ./census { Count, Rank, no_rank }
+import ./lanes { Word }
 import ./oscillator { State, Tuning }
 import ./survey { Tally, UnresolvedOrbit }
 import ./trace { Piece, Trace }
@@ -126,7 +127,7 @@ fn tally_of(plan: Plan, whole: Trace, pieces: [Piece], counts: [Count]) -> Tally
   Tally { unresolved_starts: total.inside, steps, first_unresolved: first }
 }
 
-pub fn tally(plan: Plan, orbits: [Trace]) -> Tally {
+pub fn tally<T: Word>(plan: Plan, orbits: [Trace]) -> Tally {
   var pieces = List<Piece>(), bounds: List<Int> = [0]
   for whole in orbits {
     if not whole.is_closed() { pieces.push(lead_in(plan, whole.start)) }
@@ -134,7 +135,7 @@ pub fn tally(plan: Plan, orbits: [Trace]) -> Tally {
     bounds.push(pieces.size)
   }
 
-  counts = census.count(plan.tuning, plan.radius, pieces)
+  counts = census.count<T>(plan.tuning, plan.radius, pieces)
   var sum = Tally {}
   for index, whole in orbits {
     (begin, end) = (bounds[index], bounds[index + 1])
