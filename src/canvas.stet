@@ -13,15 +13,6 @@ pub fn Canvas.new(width: Size, height: Size) -> Canvas {
 
 pub fn Canvas.row(self, y: Int) -> [Pixel] { @pixels[y * @width..(y + 1) * @width] }
 
-pub fn Canvas.paste(edit self, tile: Canvas, left: Size, top: Size) {
-  require left + tile.width <= @width, top + tile.height <= @height
-
-  for y in 0..tile.height {
-    at = (top + y) * @width + left
-    @pixels[at..at + tile.width].copy_from(tile.row(y))
-  }
-}
-
 // Ink that falls off the sheet is dropped.
 inline fn Canvas.add_ink(edit self, x: Int, y: Int, ink: F64, shade: F64) {
   if not (0 <= x < @width and 0 <= y < @height) { return }

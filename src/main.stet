@@ -140,8 +140,8 @@ fn run_hunt(options: HuntOptions) {
     if out is none { show(portrait.draw(ornament.orbit, side), none) }
   }
 
-  if out is not none {
-    show(portrait.gallery(findings.best.map(one => one.orbit), side), out)
+  if out is some(file) {
+    io.save(file, portrait.gallery(findings.best.map(one => one.orbit), side))
   }
 }
 

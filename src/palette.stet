@@ -1,6 +1,6 @@
 // Colors a canvas as glowing ink on a dark sheet.
 import ./canvas { Canvas, Pixel }
-import ./png { Color }
+import ./png { Color, Run }
 
 const paper: [F32; 3] = [13.0, 14.0, 28.0]
 
@@ -30,6 +30,27 @@ fn color_of(pixel: Pixel) -> Color {
   color
 }
 
+const paper_color = color_of(Pixel {})
+
+pub fn add_paper(pixels: Int, edit runs: List<Run>) {
+  for done in 0..pixels by 255 {
+    runs.push(Run { color: paper_color, length: u8(min(pixels - done, 255)) })
+  }
+}
+
+// Most pixels have no ink, and need no coloring.
+pub fn add_runs(row: [Pixel], edit runs: List<Run>) {
+  var done = 0
+  for at, pixel in row {
+    if pixel.ink == 0.0 { continue }
+    add_paper(at - done, edit runs)
+    runs.push(Run { color: color_of(pixel), length: 1 })
+    done = at + 1
+  }
+
+  add_paper(row.size - done, edit runs)
+}
+
 pub fn to_png(sheet: Canvas) -> List<u8> {
-  png.encode(sheet.width, sheet.height, y => sheet.row(y).map(color_of))
+  png.encode(sheet.width, sheet.height, (y, edit runs) => add_runs(sheet.row(y), edit runs))
 }

@@ -1,7 +1,10 @@
 // Draws a closed orbit, with a dot for each state. The shade follows the distance from the centre.
+import parallel
 import ./canvas { Bounds, Canvas, Point }
 import ./lens { Band, Lens }
 import ./orbit
+import ./palette
+import ./png { Run }
 import ./survey { ClosedOrbit }
 
 const dot_radius = 0.6  // Neighbouring states are about 1 apart.
@@ -27,17 +30,34 @@ pub fn draw(closed: ClosedOrbit, side: Size) -> Canvas {
   sheet
 }
 
-// Lays orbits out in reading order, on a sheet that's this wide and at most as tall. A sheet that's
+// A colored portrait, which takes far less memory than its canvas. Row y is from bounds[y] on.
+type Tile { runs: List<Run> = [], bounds: List<Int> = [0] }
+
+fn tile_of(closed: ClosedOrbit, side: Size) -> Tile {
+  sheet = draw(closed, side)
+  var tile = Tile {}
+  for y in 0..side {
+    palette.add_runs(sheet.row(y), edit tile.runs)
+    tile.bounds.push(tile.runs.size)
+  }
+
+  tile
+}
+
+// Lays orbits out in reading order, in a PNG that's this wide and at most as tall. A picture that's
 // too small to give each of them a pixel is widened.
-pub fn gallery(orbits: [ClosedOrbit], width: Size) -> Canvas {
+pub fn gallery(orbits: [ClosedOrbit], least_width: Size) -> List<u8> {
   require orbits.size > 0
 
   columns = (orbits.size - 1).isqrt() + 1
-  side = max(width / columns, 1)
-  var sheet = Canvas(max(width, columns), orbits.size.ceil_div(columns) * side)
-  for index, closed in orbits {
-    sheet.paste(draw(closed, side), index % columns * side, index / columns * side)
-  }
+  (width, side) = (max(least_width, columns), max(least_width / columns, 1))
+  tiles = parallel.map(orbits, closed => tile_of(closed, side))
+  png.encode(width, orbits.size.ceil_div(columns) * side, (y, edit runs) => {
+    shelf = tiles[y / side * columns..].first_items(columns)
+    for tile in shelf {
+      runs.extend(tile.runs[tile.bounds[y % side]..tile.bounds[y % side + 1]])
+    }
 
-  sheet
+    palette.add_paper(width - shelf.size * side, edit runs)
+  })
 }
