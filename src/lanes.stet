@@ -149,7 +149,7 @@ pub inline fn rough_error(lens: Lens, radius: F64) -> F64 {
 pub inline fn each_lane<E>(mask: u64, visit: fn(masks.Lane64) fails E) {
   var left = mask
   while left != 0 {
-    visit(masks.first_set_bit(left) & 63)
+    visit(left.trailing_zeros())
     left = masks.clear_first_set_bit(left)
   }
 }

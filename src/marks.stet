@@ -11,8 +11,8 @@ import ./section { Section }
 // One of `count` rings, from the inside out.
 pub data Ring { index: Size, count: Size }
 
-inline fn Ring.index_at(self, rough: RoughLens, x: i32, y: i32) -> Int {
-  min(rough.squared_radius(x, y).to_int_clamped(0, 1 << 20), @count - 1)
+inline fn Ring.index_at(self, rough: RoughLens, x: i32, y: i32) -> i32 {
+  min(i32(rough.squared_radius(x, y).to_int_clamped(0, 1 << 20)), i32(@count - 1))
 }
 
 pub type Marks {
@@ -31,21 +31,20 @@ pub type Marks {
 // given to that ring.
 simd fn keep_to_ring(edit words: [u64], row_words: Size, section: Section, lens: Lens, ring: Ring) {
   rough = RoughLens(lens, F64(ring.count).sqrt() / max(section.outer_radius(lens), 1.0))
+  var owners = List.filled(row_words + 1, i32(0))
   for row in 0..section.height() {
     start = section.state_at(0, row)
-    var first = ring.index_at(rough, start.x, start.y)
-    for column, edit word in words[row * row_words..(row + 1) * row_words] {
-      x = i32(start.x + 64 * column)
-      next = ring.index_at(rough, x + 64, start.y)
-      word = if first != next {
-        masks.bitmask_x64(k => ring.index_at(rough, x +% i32(k), start.y) != ring.index)
-      } else if first != ring.index {
-        u64.max_value()
-      } else {
-        0
-      }
+    for column, edit owner in owners {
+      owner = ring.index_at(rough, start.x +% i32.wrap(64 * column), start.y)
+    }
 
-      first = next
+    for column, edit word in words[row * row_words..(row + 1) * row_words] {
+      if owners[column] != owners[column + 1] {
+        x = start.x +% i32.wrap(64 * column)
+        word = masks.bitmask_x64(k => ring.index_at(rough, x +% i32(k), start.y) != ring.index)
+      } else if owners[column] != ring.index {
+        word = u64.max_value()
+      }
     }
   }
 }
@@ -70,12 +69,12 @@ pub inline fn Marks.visit(edit self, column: u32, row: u32) -> Bool {
 pub inline fn Marks.visit_next(edit self, section: Section) -> State? {
   while @row < section.height() {
     starts = if @is_shared { section.width } else { section.row_starts[@row] }
-    while @word > 0 {
-      @word -= 1
-      edit word = @words[@row * @row_words + @word]
-      column = 64 * @word + (~word).trailing_zeros()
-      if word != u64.max_value() and column < starts {
-        word |= word + 1
+    edit words = @words[@row * @row_words..(@row + 1) * @row_words]
+    while words[..@word].find_last_where(word => word != u64.max_value()) is some(index) {
+      @word = index
+      column = 64 * index + (~words[index]).trailing_zeros()
+      if column < starts {
+        words[index] |= words[index] + 1
         @has_found = true
         return section.state_at(column, @row)
       }

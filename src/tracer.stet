@@ -21,8 +21,6 @@ const last_crew = 32
 // The lanes take this many steps between looks at the bitmap, and at their radii.
 pub const block_steps = 16
 
-type Step = Int where 0 <= it < block_steps
-
 // The most steps from one stop to the next.
 const longest_piece = 1 << 20
 
@@ -80,10 +78,10 @@ type Crew<T, n> {
 
   // Where the lanes were after each step of the last block, as offsets into the section. A lane's
   // hits have a bit for each step that landed in it, and its end is the one that was visited.
-  columns: [[T; n]; block_steps],
-  rows: [[T; n]; block_steps],
+  columns: [T; block_steps * n],
+  rows: [T; block_steps * n],
   hits: [u16; n],
-  ends: [Step; n],
+  ends: [Int; n],
 }
 
 fn idle_crew<T: Word, n>() -> Crew<T, n> {
@@ -94,8 +92,8 @@ fn idle_crew<T: Word, n>() -> Crew<T, n> {
     least: [0.0; n],
     most: [0.0; n],
     walkers: List.filled(n, Walker {}),
-    columns: [zeros; block_steps],
-    rows: [zeros; block_steps],
+    columns: [zeros[0]; block_steps * n],
+    rows: [zeros[0]; block_steps * n],
     hits: [0; n],
     ends: [0; n],
   }
@@ -108,21 +106,31 @@ type Course<T> {
   window: Span<T>,
   columns: Span<T>,
   rows: Span<T>,
-  limit: F32,  // A lane that's within this squared radius at one tick is safe until the next.
+  clear: F32,  // A lane that's beyond this squared radius can't reach the section in a block.
+  limit: F32,  // A lane that's within this one at a tick is safe until the next.
 }
 
 inline fn lanes_where<n>(is_set: fn(Int) -> Bool) -> u64 {
   if n == full_crew { masks.bitmask_x64(is_set) } else { masks.bitmask_x32(is_set) }
 }
 
-inline fn Crew.sample<T: Word, n>(edit self, course: Course<T>) {
+// Returns the busy lanes that may reach the section in the next block.
+inline fn Crew.sample<T: Word, n>(edit self, course: Course<T>) -> u64 {
+  var squares = [F32(0); n]
   for k in 0..n {
-    squared = course.rough.squared_radius(@x[k].widened(), @y[k].widened())
-    @least[k] = if squared < @least[k] { squared } else { @least[k] }
-    @most[k] = if squared > @most[k] { squared } else { @most[k] }
+    squares[k] = course.rough.squared_radius(@x[k].widened(), @y[k].widened())
+    @least[k] = if squares[k] < @least[k] { squares[k] } else { @least[k] }
+    @most[k] = if squares[k] > @most[k] { squares[k] } else { @most[k] }
   }
 
   @seen_inside |= lanes_where<n>(k => course.window.has(@x[k]) & course.window.has(@y[k]))
+  @busy & lanes_where<n>(k => squares[k] <= course.clear)
+}
+
+inline fn Crew.coast<T: Word, n>(edit self, rule: Rule) {
+  var x = @x, y = @y
+  for _ in 0..block_steps { rule.step(edit x, edit y) }
+  (@x, @y) = (x, y)
 }
 
 inline fn Crew.advance<T: Word, n>(edit self, rule: Rule, course: Course<T>) {
@@ -131,7 +139,7 @@ inline fn Crew.advance<T: Word, n>(edit self, rule: Rule, course: Course<T>) {
   for step in 0..block_steps {
     rule.step(edit x, edit y)
     for k in 0..n {
-      (@columns[step][k], @rows[step][k]) = (across.offset_of(x[k]), up.offset_of(y[k]))
+      (@columns[step * n + k], @rows[step * n + k]) = (across.offset_of(x[k]), up.offset_of(y[k]))
       hits[k] = if across.has(x[k]) & up.has(y[k]) { hits[k] +% (u16(1) << step) } else { hits[k] }
     }
   }
@@ -146,11 +154,11 @@ inline fn Crew.mark<T: Word, n>(edit self, edit visited: Marks) -> u64 {
   @has_marked |= pending
   while pending != 0 {
     each_lane(pending, lane => {
-      step = masks.first_set_bit(@hits[lane])
-      if not visited.visit(@columns[step][lane].unsigned(), @rows[step][lane].unsigned()) {
+      at = (masks.first_set_bit(@hits[lane]) * n + lane) & (block_steps * n - 1)
+      if not visited.visit(@columns[at].unsigned(), @rows[at].unsigned()) {
         hint.cold_path()
         going &= ~(u64(1) << lane)
-        @ends[lane] = step
+        @ends[lane] = at
       }
     })
 
@@ -165,8 +173,13 @@ inline fn Crew.mark<T: Word, n>(edit self, edit visited: Marks) -> u64 {
 // where a hunt spends its time, so it calls nothing.
 simd fn Crew.run<T: Word, n>(edit self, course: Course<T>, tick: Int, edit visited: Marks) -> u64 {
   while @now < tick {
-    @sample(course)
+    near = @sample(course)
     @now += block_steps
+    if n == last_crew and near == 0 {
+      course.rule.specialized(known => @coast(known))
+      continue
+    }
+
     course.rule.specialized(known => @advance(known, course))
     ended = @mark(edit visited)
     if ended != 0 { return ended }
@@ -238,9 +251,9 @@ fn Crew.work<T: Word, n>(
     @hire(plan.section, edit visited)
     if @busy.count_ones() <= enough { return }
     each_lane(@run(course, tick, edit visited), lane => {
-      step = @ends[lane]
-      end = plan.section.state_at(@columns[step][lane].unsigned(), @rows[step][lane].unsigned())
-      finished(@retire(lane, end, @now - block_steps + step + 1))
+      at = @ends[lane]
+      end = plan.section.state_at(@columns[at].unsigned(), @rows[at].unsigned())
+      finished(@retire(lane, end, @now - block_steps + at / n + 1))
     })
 
     if @now == tick {
@@ -270,14 +283,17 @@ pub fn trace_ring<T: Word>(plan: Plan, ring: Ring, finished: fn(take Trace)) {
   // A lane has to stay in range between samples and ticks, and for a lag either way.
   unseen_steps = plan.tick + block_steps + plan.section.lag
   limit = lanes.safe_radius<T>(plan.lens) - F64(unseen_steps) * plan.lens.drift
-  if plan.section.outer_radius(plan.lens) >= limit { fail TooFar {} }
+  outer = plan.section.outer_radius(plan.lens)
+  if outer >= limit { fail TooFar {} }
 
+  clear = outer + F64(block_steps) * plan.lens.drift + 2.0 * lanes.rough_error(plan.lens, outer)
   course = Course<T> {
     rule: Rule(plan.tuning),
     rough: RoughLens(plan.lens),
     window: lanes.span(-plan.radius, 2 * plan.radius + 1),
     columns: lanes.span(plan.section.left, plan.section.width),
     rows: lanes.span(plan.section.bottom, plan.section.height()),
+    clear: F32(clear * clear),
     limit: F32(limit * limit),
   }
 
