@@ -16,9 +16,13 @@ data Seed { state: State, period: i32, bound: i32 = 0 }
 pub type Judge {
   ranking: Ranking,           // It has only scores above 0, until the end.
   periods: Set<Int> = Set(),  // Those seen, up to as many as there are places.
-  seeds: List<Seed> = [],
+  short: List<Seed> = [],     // These have no bounds yet.
+  bounded: List<Seed> = [],
   long: List<Trace> = [],
 }
+
+// Short orbits are sketched when there are this many, which is enough to fill batches evenly.
+const most_short = 4096
 
 // To bound memory, the orbits that are waiting are judged when there are this many.
 const most_waiting = 1 << 16
@@ -26,9 +30,12 @@ const most_waiting = 1 << 16
 // An orbit of this many ticks has enough stops to be sampled from.
 const least_long_ticks = 4
 
-// How many short orbits, or long ones, a core takes at a time.
-const seeds_in_job = 1024
-const long_in_job = 256
+// How many orbits a core takes at a time.
+const short_in_job = 512
+const long_in_job = 128
+
+// How many contenders are scored together.
+const heat_size = 8
 
 pub fn Judge.new(top: Size) -> Judge { Judge { ranking: Ranking(top) } }
 
@@ -49,18 +56,20 @@ pub inline fn Judge.enter(edit self, plan: Plan, take closed: Trace) {
   if lace.is_thin(extent.outer - extent.inner, least_outer) { return }
 
   if closed.steps < least_long_ticks * plan.tick {
-    @seeds.push(seed_of(closed))
+    @short.push(seed_of(closed))
+    if @short.size >= most_short { @bound_short(plan) }
   } else {
     @long.push(closed)
   }
 
-  if @seeds.size + @long.size >= most_waiting { @decide(plan) }
+  if @bounded.size + @long.size >= most_waiting { @decide(plan) }
 }
 
 pub fn Judge.merge(edit self, take other: Judge) {
   for ornament in other.ranking.best { @ranking.offer(ornament) }
   @periods.add_all(other.periods)
-  @seeds.append(take other.seeds)
+  @short.append(take other.short)
+  @bounded.append(take other.bounded)
   @long.append(take other.long)
 }
 
@@ -75,37 +84,63 @@ fn score_of(plan: Plan, closed: ClosedOrbit) -> Int {
   lace.score(plan.lens, trail)
 }
 
-// Scores an orbit exactly, unless even its bound wouldn't get it a place.
-fn Judge.consider(edit self, plan: Plan, first: census.Rank, period: Int, bound: Int) {
-  closed = ClosedOrbit { tuning: plan.tuning, start: census.state_at(first, plan.radius), period }
-  if not @ranking.would_keep(Ornament { orbit: closed, score: bound }) { return }
-  score = score_of(plan, closed)
-  if score > 0 { @ranking.offer(Ornament { orbit: closed, score }) }
-}
-
 fn Judge.cutoff(self) -> Int { max(@ranking.cutoff(), 1) }
 
-// The likeliest winners go first, so that they rule out most of the rest.
-fn Judge.consider_all(edit self, plan: Plan, take seeds: List<Seed>) {
-  seeds.retain(seed => seed.bound >= @cutoff())
-  seeds.sort_by_int(seed => -seed.bound)
-  for tied in seeds.chunks_by(seed => seed.bound) {
-    if tied[0].bound < @cutoff() { break }
-    pieces = tied.map(seed => Piece { start: seed.state, steps: seed.period })
-    counts = census.count<i32>(plan.tuning, plan.radius, pieces)
-    for index in List.filled_by(tied.size, index => index).sorted_by(index => counts[index].first) {
-      @consider(plan, counts[index].first, tied[index].period, tied[index].bound)
-    }
+fn orbit_from(plan: Plan, count: census.Count, period: Int) -> ClosedOrbit {
+  ClosedOrbit { tuning: plan.tuning, start: census.state_at(count.first, plan.radius), period }
+}
+
+fn Judge.score_all(edit self, plan: Plan, orbits: [ClosedOrbit]) {
+  for index, score in parallel.map(orbits, closed => score_of(plan, closed)) {
+    if score > 0 { @ranking.offer(Ornament { orbit: orbits[index], score }) }
   }
 }
 
-fn bound_short(plan: Plan, edit seeds: [Seed]) {
-  var strands = List<Strand>()
-  for index, seed in seeds {
-    strands.push(Strand { start: seed.state, steps: seed.period, orbit: i32(index) })
+// Scores those of some orbits that would get a place if they reached their common bound.
+fn Judge.score_tied(edit self, plan: Plan, tied: [Seed], bound: Int) {
+  var orbits = parallel
+    .map(tied.chunks(short_in_job).list(), seeds => {
+      pieces = seeds.map(seed => Piece { start: seed.state, steps: seed.period })
+      counts = census.count<i32>(plan.tuning, plan.radius, pieces)
+      List.filled_by(seeds.size, index => orbit_from(plan, counts[index], seeds[index].period))
+    })
+    .flatten()
+
+  orbits.sort_by(closed => (closed.start.y, closed.start.x))
+  var heat = List<ClosedOrbit>()
+  for closed in orbits {
+    if @ranking.would_keep(Ornament { orbit: closed, score: bound }) { heat.push(closed) }
+    if heat.size == heat_size { @score_all(plan, replace(edit heat, [])) }
   }
 
-  for index, bound in sketch.bounds(plan, strands) { seeds[index].bound = bound }
+  @score_all(plan, heat)
+}
+
+// The highest bounds go first, so that they rule out most of the rest.
+fn Judge.score_bounded(edit self, plan: Plan) {
+  while @bounded.max_by(seed => seed.bound)?.bound is some(bound) and bound >= @cutoff() {
+    @score_tied(plan, @bounded.filter(seed => seed.bound == bound), bound)
+    cutoff = @cutoff()
+    @bounded.retain(seed => cutoff <= seed.bound < bound)
+  }
+
+  @bounded = []
+}
+
+pub fn Judge.bound_short(edit self, plan: Plan) {
+  @short.sort_by_int(seed => -seed.period)
+  @short.parallel_chunks(short_in_job, (_, edit seeds) => {
+    strands = List.filled_by(seeds.size, index => {
+      Strand { start: seeds[index].state, steps: seeds[index].period, orbit: i32(index) }
+    })
+
+    for index, bound in sketch.bounds(plan, strands) { seeds[index].bound = bound }
+  })
+
+  cutoff = @cutoff()
+  @short.retain(seed => seed.bound >= cutoff)
+  @bounded.extend(@short)
+  @short.clear()
 }
 
 fn bound_long(plan: Plan, orbits: [Trace], cutoff: Int) -> List<Seed> {
@@ -125,21 +160,19 @@ fn bound_long(plan: Plan, orbits: [Trace], cutoff: Int) -> List<Seed> {
 
 // The short orbits set a cutoff, which the long ones then seldom reach.
 fn Judge.decide(edit self, plan: Plan) {
-  @seeds.sort_by_int(seed => -seed.period)
-  @seeds.parallel_chunks(seeds_in_job, (_, edit part) => bound_short(plan, edit part))
-  @consider_all(plan, replace(edit @seeds, []))
+  @bound_short(plan)
+  @score_bounded(plan)
 
   (long, cutoff) = (replace(edit @long, []), @cutoff())
-  @consider_all(
-    plan,
-    parallel.map(long.chunks(long_in_job).list(), part => bound_long(plan, part, cutoff)).flatten(),
-  )
+  jobs = long.chunks(long_in_job).list()
+  @bounded = parallel.map(jobs, part => bound_long(plan, part, cutoff)).flatten()
+  @score_bounded(plan)
 
   // A score from only a part of an orbit isn't bounded by a sketch of the whole.
   for whole in long {
     if whole.steps <= longest_trail { continue }
-    first = census.total(census.count<i32>(plan.tuning, plan.radius, whole.pieces())).first
-    @consider(plan, first, whole.steps, Int.max_value())
+    counts = census.count<i32>(plan.tuning, plan.radius, whole.pieces())
+    @score_all(plan, [orbit_from(plan, census.total(counts), whole.steps)])
   }
 }
 

@@ -31,7 +31,7 @@ pub inline fn band_cells(inner: F64, outer: F64) -> Grid {
   band
 }
 
-fn inked_cells(lens: Lens, states: [State], cell: F64) -> Grid {
+inline fn inked_cells(lens: Lens, states: [State], cell: F64) -> Grid {
   var inked = [u64(0); 64]
   scale = 1.0 / cell
   for state in states {
@@ -87,7 +87,7 @@ pub inline fn cell_for(outer: F64) -> F64 { max(least_cell, outer / cells_in_rad
 // A band that's under two cells wide scores 0.
 pub inline fn is_thin(width: F64, outer: F64) -> Bool { width < 2.0 * cell_for(outer) }
 
-pub fn score(lens: Lens, states: [State]) -> Int {
+pub simd fn score(lens: Lens, states: [State]) -> Int {
   var band = Band()
   for state in states { band.include(lens.view(state)) }
   if is_thin(band.outer() - band.inner(), band.outer()) { return 0 }

@@ -1,7 +1,7 @@
 // A bitmap that says which states of a section have been visited.
 //
 // To share a hunt among cores, a section is cut into rings, which orbits seldom leave. Each has a
-// bitmap of its own, in which the other rings' states start as visited.
+// bitmap of its own, in which the other rings' states count as visited.
 import masks
 import ./lanes { RoughLens }
 import ./lens { Lens }
@@ -11,77 +11,110 @@ import ./section { Section }
 // One of `count` rings, from the inside out.
 pub data Ring { index: Size, count: Size }
 
-inline fn Ring.index_at(self, rough: RoughLens, x: i32, y: i32) -> i32 {
-  min(i32(rough.squared_radius(x, y).to_int_clamped(0, 1 << 20)), i32(@count - 1))
-}
+type Small = Int where 0 <= it < 1 << 30
 
+// A word has 64 states of a row, and a slab has such a word for each row. Only the slabs that the
+// ring has a part of are kept, which in a strip are few.
 pub type Marks {
-  row_words: Int where 0 <= it <= 1 << 26,
+  height: Small,
+  first_slab: Small,
+  slabs: Small,
   words: List<u64>,
   is_shared: Bool,
 
   // The starts are taken a row at a time. The cursor goes round a row's words, from the outside in,
   // and takes one from each. So the lanes are on different orbits, and the longest begin early.
-  row: Size = 0,
-  word: Size = 0,
+  row: Small = 0,
+  slab: Small = 0,
   has_found: Bool = false,  // In this time round the row.
 }
 
-// Rings have equal areas, and so about as many steps. A word whose ends are in one ring is all
-// given to that ring.
-simd fn keep_to_ring(edit words: [u64], row_words: Size, section: Section, lens: Lens, ring: Ring) {
-  rough = RoughLens(lens, F64(ring.count).sqrt() / max(section.outer_radius(lens), 1.0))
-  var owners = List.filled(row_words + 1, i32(0))
-  for row in 0..section.height() {
-    start = section.state_at(0, row)
-    for column, edit owner in owners {
-      owner = ring.index_at(rough, start.x +% i32.wrap(64 * column), start.y)
-    }
+// The squared radius where a ring begins, if the section's edge is at 1. A ring's steps grow with
+// its area and its marks with its width, and the two take about as long.
+fn inner_edge(index: Size, count: Size) -> F32 {
+  if index == count { return F32.infinity() }
+  F32((((1.0 + 8.0 * F64(index) / F64(count)).sqrt() - 1.0) / 2.0).powi(2))
+}
 
-    for column, edit word in words[row * row_words..(row + 1) * row_words] {
-      if owners[column] != owners[column + 1] {
-        x = start.x +% i32.wrap(64 * column)
-        word = masks.bitmask_x64(k => ring.index_at(rough, x +% i32(k), start.y) != ring.index)
-      } else if owners[column] != ring.index {
-        word = u64.max_value()
-      }
+// Fills a slab whose first state is `corner`, and returns whether the ring has any of it. A state
+// counts as lying between its word's ends, so that most words are settled by those alone.
+simd fn Ring.fill(self, rough: RoughLens, corner: State, edit slab: [u64]) -> Bool {
+  (inner, outer) = (inner_edge(@index, @count), inner_edge(@index + 1, @count))
+  var touched: u32 = 0
+  for row in 0..i32(slab.size) {
+    (low, high) = word_range(rough, corner.x, corner.y +% i32(row))
+    touched |= u32((high >= inner) & (low < outer))
+  }
+
+  if touched == 0 { return false }
+  for row, edit word in slab {
+    y = i32(corner.y + row)
+    (low, high) = word_range(rough, corner.x, y)
+    word = if high < inner or low >= outer {
+      u64.max_value()
+    } else if inner <= low and high < outer {
+      0
+    } else {
+      masks.bitmask_x64(k => {
+        squared = rough.squared_radius(corner.x +% i32(k), y)
+        ((squared < inner) & (low < inner)) | ((squared >= outer) & (high >= outer))
+      })
     }
   }
+
+  true
+}
+
+inline fn word_range(rough: RoughLens, x: i32, y: i32) -> (F32, F32) {
+  (first, last) = (rough.squared_radius(x, y), rough.squared_radius(x +% 63, y))
+  (if first < last { first } else { last }, if first < last { last } else { first })
 }
 
 pub fn Marks.new(section: Section, lens: Lens, ring: Ring) -> Marks {
-  row_words = section.width.ceil_div(64)
-  var words = List.filled(row_words * section.height(), u64(0))
-  if ring.count > 1 { keep_to_ring(edit words, row_words, section, lens, ring) }
-  Marks { row_words, words, is_shared: ring.count > 1, word: row_words }
+  (height, slabs) = (section.height(), section.width.ceil_div(64))
+  if ring.count == 1 {
+    words = List.filled(height * slabs, u64(0))
+    return Marks { height, first_slab: 0, slabs, words, is_shared: false, slab: slabs }
+  }
+
+  rough = RoughLens(lens, 1.0 / max(section.outer_radius(lens), 1.0))
+  var slab = List.filled(height, u64(0)), words = List<u64>(), first_slab = 0
+  for index in 0..slabs {
+    if not ring.fill(rough, section.state_at(64 * index, 0), edit slab) { continue }
+    if words.is_empty() { first_slab = index }
+    words.grow_to((index - first_slab) * height, u64.max_value())
+    words.extend(slab)
+  }
+
+  kept = words.size / height
+  Marks { height, first_slab, slabs: kept, words, is_shared: true, slab: kept }
 }
 
 // Marks a state, and returns whether it was unvisited.
 pub inline fn Marks.visit(edit self, column: u32, row: u32) -> Bool {
-  edit word = @words[Int(row) * @row_words + Int(column >> 6)]
+  edit word = @words.get((Int(column >> 6) - @first_slab) * @height + Int(row)) else return false
   if ((word >> (column & 63)) & 1) != 0 { return false }
   word |= u64(1) << (column & 63)
   true
 }
 
-// Marks a start that's still unvisited, and returns it. Another ring's trace can end at any
-// of this one's states, so then they're all starts.
+// Marks a start that's still unvisited, and returns it. Another ring's trace can end at any of this
+// one's states, so then they're all starts.
 pub inline fn Marks.visit_next(edit self, section: Section) -> State? {
-  while @row < section.height() {
+  while @row < @height {
     starts = if @is_shared { section.width } else { section.row_starts[@row] }
-    edit words = @words[@row * @row_words..(@row + 1) * @row_words]
-    while words[..@word].find_last_where(word => word != u64.max_value()) is some(index) {
-      @word = index
-      column = 64 * index + (~words[index]).trailing_zeros()
-      if column < starts {
-        words[index] |= words[index] + 1
-        @has_found = true
-        return section.state_at(column, @row)
-      }
+    for slab in reverse 0..@slab {
+      edit word = @words[slab * @height + @row]
+      if word == u64.max_value() { continue }
+      column = 64 * (@first_slab + slab) + (~word).trailing_zeros()
+      if column >= starts { continue }
+      word |= word + 1
+      (@slab, @has_found) = (slab, true)
+      return section.state_at(column, @row)
     }
 
     if not @has_found { @row += 1 }
-    (@word, @has_found) = (@row_words, false)
+    (@slab, @has_found) = (@slabs, false)
   }
 
   none

@@ -254,7 +254,10 @@ simd fn Easel.ink(edit self, rule: Rule, batch: [Strand], orbits: [Fit]) {
     bases[k] = u32(orbit * 64 * 64)
   }
 
-  for _ in 0..batch[0].steps.ceil_div(run_steps) {
+  var unfinished = batch.size
+  for done in 0..Int(batch[0].steps) by run_steps {
+    while batch[unfinished - 1].steps <= done { unfinished -= 1 }
+    live = (u64(1) << unfinished) - 1
     rule.specialized(known => run.take_steps(known, fits, edit at))
     for k in 0..lane_count {
       (lasts[0][k], lasts[1][k]) = (bases[k] | run.last[k], bases[k] | run.before_last[k])
@@ -265,14 +268,14 @@ simd fn Easel.ink(edit self, rule: Rule, batch: [Strand], orbits: [Fit]) {
     }
 
     each_lane(
-      run.quick,
+      run.quick & live,
       k => for step in 0..run_steps {
         ink_cell(edit @sure, u16.wrap(bases[k] | run.cells[step][k]))
       },
     )
 
     each_lane(
-      run.doubtful,
+      run.doubtful & live,
       k => for step in 0..run_steps {
         @ink_with_care(bases[k], run.columns[step][k], run.rows[step][k], fits.doubt[k])
       },

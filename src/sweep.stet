@@ -71,12 +71,19 @@ fn sweep_ring<T: Word>(plan: Plan, top: Size, ring: Ring) -> Sweep {
 
   found.join(plan)
   found.settle_near_misses<T>(plan)
+  if ring.count > 1 { found.judge.bound_short(plan) }
   found
 }
 
 fn sweep_with<T: Word>(plan: Plan, top: Size, rings: Size) -> (Tally, List<Ornament>) {
   var all = Sweep(plan, top)
-  parts = parallel.filled_by(rings, index => sweep_ring<T>(plan, top, Ring { index, count: rings }))
+
+  // The outermost ring has the longest traces, so it goes first.
+  parts = parallel.filled_by(rings, index => sweep_ring<T>(plan, top, Ring {
+    index: rings - 1 - index,
+    count: rings,
+  }))
+
   for part in take parts {
     all.tally.add(part.tally)
     all.judge.merge(take part.judge)
