@@ -14,12 +14,18 @@ import ./tracer { Plan }
 data Seed { state: State, period: i32, bound: i32 = 0 }
 
 pub type Judge {
-  ranking: Ranking,           // It has only scores above 0, until the end.
-  periods: Set<Int> = Set(),  // Those seen, up to as many as there are places.
-  short: List<Seed> = [],     // These have no bounds yet.
-  bounded: List<Seed> = [],
+  ranking: Ranking,  // It has only scores above 0, until the end.
+
+  // The periods that were seen, up to as many as there are places, each with some of its orbits.
+  periods: Map<Int, List<State>> = Map(),
+
+  short: List<Seed> = [],  // These have no bounds yet.
+  bounded: List<List<Seed>> = [],
   long: List<Trace> = [],
 }
+
+// A period with this many orbits is common, and no more of them are kept.
+const common = 1024
 
 // Short orbits are sketched when there are this many, which is enough to fill batches evenly.
 const most_short = 4096
@@ -43,7 +49,10 @@ fn seed_of(closed: Trace) -> Seed { Seed { state: closed.start, period: i32(clos
 
 // Takes a closed orbit that passes through the window. Most are plain rings, which score 0.
 pub inline fn Judge.enter(edit self, plan: Plan, take closed: Trace) {
-  if @periods.size < @ranking.top { @periods.add(closed.steps) }
+  if @periods.size < @ranking.top {
+    edit states = @periods.get_or_insert(closed.steps, [])
+    if states.size < common { states.push(closed.start) }
+  }
 
   // A score comes from only a part of a very long orbit, which may be its innermost.
   extent = plan.extent_of(closed)
@@ -57,17 +66,18 @@ pub inline fn Judge.enter(edit self, plan: Plan, take closed: Trace) {
 
   if closed.steps < least_long_ticks * plan.tick {
     @short.push(seed_of(closed))
-    if @short.size >= most_short { @bound_short(plan) }
+    if @short.size < most_short { return }
+    @bound_short(plan)
   } else {
     @long.push(closed)
   }
 
-  if @bounded.size + @long.size >= most_waiting { @decide(plan) }
+  if @bounded.sum(seeds => seeds.size) + @long.size >= most_waiting { @decide(plan) }
 }
 
 pub fn Judge.merge(edit self, take other: Judge) {
   for ornament in other.ranking.best { @ranking.offer(ornament) }
-  @periods.add_all(other.periods)
+  for period, states in other.periods { @periods.get_or_insert(period, []).extend(states) }
   @short.append(take other.short)
   @bounded.append(take other.bounded)
   @long.append(take other.long)
@@ -118,13 +128,14 @@ fn Judge.score_tied(edit self, plan: Plan, tied: [Seed], bound: Int) {
 
 // The highest bounds go first, so that they rule out most of the rest.
 fn Judge.score_bounded(edit self, plan: Plan) {
-  while @bounded.max_by(seed => seed.bound)?.bound is some(bound) and bound >= @cutoff() {
-    @score_tied(plan, @bounded.filter(seed => seed.bound == bound), bound)
+  var lists = replace(edit @bounded, [])
+  loop {
+    bound = lists.filter_map(seeds => seeds.max_by(seed => seed.bound)?.bound).max() else return
+    if bound < @cutoff() { return }
+    @score_tied(plan, lists.flat_map(seeds => seeds.filter(seed => seed.bound == bound)), bound)
     cutoff = @cutoff()
-    @bounded.retain(seed => cutoff <= seed.bound < bound)
+    for edit seeds in lists { seeds.retain(seed => cutoff <= seed.bound < bound) }
   }
-
-  @bounded = []
 }
 
 pub fn Judge.bound_short(edit self, plan: Plan) {
@@ -139,7 +150,7 @@ pub fn Judge.bound_short(edit self, plan: Plan) {
 
   cutoff = @cutoff()
   @short.retain(seed => seed.bound >= cutoff)
-  @bounded.extend(@short)
+  if not @short.is_empty() { @bounded.push(copy @short[..]) }
   @short.clear()
 }
 
@@ -165,7 +176,7 @@ fn Judge.decide(edit self, plan: Plan) {
 
   (long, cutoff) = (replace(edit @long, []), @cutoff())
   jobs = long.chunks(long_in_job).list()
-  @bounded = parallel.map(jobs, part => bound_long(plan, part, cutoff)).flatten()
+  @bounded = parallel.map(jobs, part => bound_long(plan, part, cutoff))
   @score_bounded(plan)
 
   // A score from only a part of an orbit isn't bounded by a sketch of the whole.
@@ -178,9 +189,25 @@ fn Judge.decide(edit self, plan: Plan) {
 
 type Enough {}
 
-// Any places that are left go to the first orbits of other periods, which all score 0.
+// If there were fewer periods than places, all the orbits of the rare ones are at hand.
+fn Judge.offer_rare_periods(edit self, plan: Plan) {
+  if @periods.size >= @ranking.top { return }
+  for period, states in @periods {
+    if states.size >= common or @ranking.best.any(kept => kept.orbit.period == period) { continue }
+    counts = census.count<i32>(plan.tuning, plan.radius, states.map(start => Piece {
+      start,
+      steps: period,
+    }))
+
+    @ranking.offer(Ornament { orbit: orbit_from(plan, census.total(counts), period), score: 0 })
+  }
+}
+
+// Any places that are left go to the first orbits of other periods, which all score 0. The plain
+// survey soon comes to one of a common period.
 pub fn Judge.finish(edit self, plan: Plan) -> List<Ornament> {
   @decide(plan)
+  @offer_rare_periods(plan)
   places = min(@periods.size, @ranking.top)
   if @ranking.best.size < places {
     _ = survey.survey(plan.tuning, plan.radius, plan.budget, (closed, _) => {

@@ -2,6 +2,7 @@
 //
 // To share a hunt among cores, a section is cut into rings, which orbits seldom leave. Each has a
 // bitmap of its own, in which the other rings' states count as visited.
+import hint
 import masks
 import ./lanes { RoughLens }
 import ./lens { Lens }
@@ -36,33 +37,48 @@ fn inner_edge(index: Size, count: Size) -> F32 {
   F32((((1.0 + 8.0 * F64(index) / F64(count)).sqrt() - 1.0) / 2.0).powi(2))
 }
 
-// Fills a slab whose first state is `corner`, and returns whether the ring has any of it. A state
-// counts as lying between its word's ends, so that most words are settled by those alone.
+// Fills a slab whose first state is `corner`, and returns whether the ring may have any of it. A
+// state counts as lying between its word's ends, so that most words are settled by those alone.
 simd fn Ring.fill(self, rough: RoughLens, corner: State, edit slab: [u64]) -> Bool {
   (inner, outer) = (inner_edge(@index, @count), inner_edge(@index + 1, @count))
   var touched: u32 = 0
-  for row in 0..i32(slab.size) {
-    (low, high) = word_range(rough, corner.x, corner.y +% i32(row))
-    touched |= u32((high >= inner) & (low < outer))
+  for top in 0..slab.size by 16 {
+    first_y = i32(corner.y + top)
+    touched |= masks.bitmask_x16(k => {
+      (low, high) = word_range(rough, corner.x, first_y +% i32(k))
+      (high >= inner) & (low < outer)
+    })
   }
 
   if touched == 0 { return false }
   for row, edit word in slab {
     y = i32(corner.y + row)
     (low, high) = word_range(rough, corner.x, y)
-    word = if high < inner or low >= outer {
-      u64.max_value()
+    if high < inner or low >= outer {
+      word = u64.max_value()
     } else if inner <= low and high < outer {
-      0
+      word = 0
     } else {
-      masks.bitmask_x64(k => {
-        squared = rough.squared_radius(corner.x +% i32(k), y)
-        ((squared < inner) & (low < inner)) | ((squared >= outer) & (high >= outer))
-      })
+      word = split_word(
+        rough,
+        corner.x,
+        y,
+        if low < inner { inner } else { 0.0 },
+        if high >= outer { outer } else { F32.infinity() },
+      )
     }
   }
 
   true
+}
+
+// Sets the bits of the states that are outside two squared radii.
+simd fn split_word(rough: RoughLens, x: i32, y: i32, inner: F32, outer: F32) -> u64 {
+  hint.no_inline()
+  masks.bitmask_x64(k => {
+    squared = rough.squared_radius(x +% i32(k), y)
+    (squared < inner) | (squared >= outer)
+  })
 }
 
 inline fn word_range(rough: RoughLens, x: i32, y: i32) -> (F32, F32) {

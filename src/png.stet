@@ -85,18 +85,32 @@ fn put_row(edit bits: low_bits.Writer, edit checksum: Checksum, row: [Run]) {
   checksum.high %= 65_521
 }
 
-fn put_chunk(edit file: List<u8>, kind: Str, contents: [u8]) {
-  file.put_be32(u32(contents.size))
+// A chunk's size and checksum are filled in once its contents have been added to the file.
+fn begin_chunk(edit file: List<u8>, kind: Str) -> Size {
+  file.put_be32(0)
   file.extend(kind)
-  file.extend(contents)
-  file.put_be32(crc.crc32(crc.crc32(0, kind), contents))
+  file.size
+}
+
+fn end_chunk(edit file: List<u8>, start: Size) {
+  file.store_be32(start - 8, u32(file.size - start))
+  file.put_be32(crc.crc32(0, file[start - 4..]))
 }
 
 // `add_row` adds the runs of a row, none of which may be empty.
 pub fn encode(width: Size, height: Size, add_row: fn(Int, edit List<Run>)) -> List<u8> {
   require width > 0, height > 0
 
-  var bits = low_bits.Writer.append_to([0x78, 0x01]), checksum = Checksum {}, row = List<Run>()
+  var head = copy signature
+  header = begin_chunk(edit head, "IHDR")
+  head.put_be32(u32(width))
+  head.put_be32(u32(height))
+  head.extend([8, 2, 0, 0, 0])  // 8 bits, RGB, and no interlacing.
+  end_chunk(edit head, header)
+
+  image = begin_chunk(edit head, "IDAT")
+  head.extend([0x78, 0x01])
+  var bits = low_bits.Writer.append_to(head), checksum = Checksum {}, row = List<Run>()
   bits.put(0b011, 3)  // The last block, with fixed codes.
   for y in 0..height {
     row.clear()
@@ -105,17 +119,10 @@ pub fn encode(width: Size, height: Size, add_row: fn(Int, edit List<Run>)) -> Li
   }
 
   put(edit bits, symbol_code(end_of_block))
-  var compressed = bits.finish()
-  compressed.put_be32(u32((checksum.high << 16) | checksum.low))
-
-  var header = List<u8>()
-  header.put_be32(u32(width))
-  header.put_be32(u32(height))
-  header.extend([8, 2, 0, 0, 0])  // 8 bits, RGB, and no interlacing.
-
-  var file = copy signature
-  put_chunk(edit file, "IHDR", header)
-  put_chunk(edit file, "IDAT", compressed)
-  put_chunk(edit file, "IEND", [])
+  var file = bits.finish()
+  file.put_be32(u32((checksum.high << 16) | checksum.low))
+  end_chunk(edit file, image)
+  end = begin_chunk(edit file, "IEND")
+  end_chunk(edit file, end)
   file
 }

@@ -42,3 +42,10 @@ test "with a large budget, every orbit through the window is counted once" {
   tally = check_against_survey(tuning, 36, Int.max_value(), each(1, 3))
   expect tally is some(Tally { unresolved_starts: 0, .. })
 }
+
+test "places that are left go to the first orbit of each period, common or rare" {
+  (tuning, top, rings) = (tuned(each("0,0", "6,6", "0,12")), each(2, 50), each(1, 3))
+  (_, best) = sweep(Plan(tuning, 40, 300, tick: 32), top, rings) else panic("it's in range")
+  expect top == 2 or best.any(one => one.score == 0)
+  expect best == hunt.survey_one(tuning, 40, 300, top).best
+}
