@@ -77,7 +77,7 @@ pub simd fn is_blur(plan: Plan, whole: Trace, cutoff: Int) -> Bool {
   spacing = pieces / used
 
   // A byte for each cell is quicker to ink than a bit.
-  var sheet = [u8(0); 64 * 64], inked = [u64(0); 64], cells = [[u32(0); lane_count]; round_steps]
+  var sheet = [u8(0); 64 * 64], inked = [u64(0); 64], cells = [u32(0); lane_count * round_steps]
   var x = [whole.start.x; lane_count], y = [whole.start.y; lane_count]
   for round in 0..min(whole.steps / (4 * used * round_steps) + 1, most_rounds) {
     // The lanes move on to pieces that are still untouched, or else go on from where they are.
@@ -95,12 +95,12 @@ pub simd fn is_blur(plan: Plan, whole: Trace, cutoff: Int) -> Bool {
         for k in 0..lane_count {
           (column, row) = (rough.x_of(x[k], y[k]).bits(), rough.y_of(y[k]).bits())
           is_sure = overhang(column, row) +% fitted.doubt < one_cell
-          cells[step][k] = if is_sure { cell_at(column, row) } else { no_cell }
+          cells[step * lane_count + k] = if is_sure { cell_at(column, row) } else { no_cell }
         }
       }
     )
 
-    for row in cells {
+    for row in cells.chunks(lane_count) {
       for cell in row[..used] { sheet[cell] = 1 }
     }
 
