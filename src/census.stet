@@ -30,6 +30,9 @@ pub fn total(counts: [Count]) -> Count {
   sum
 }
 
+// How many pieces a core takes at a time.
+const pieces_in_job = 2048
+
 // An i16 can count this many steps.
 const round_steps = 1 << 14
 
@@ -91,9 +94,14 @@ simd fn count_batch<T: Word>(
 // The pieces have to come from a tracer with lanes of T or narrower, which has seen that they fit.
 pub fn count<T: Word>(tuning: Tuning, radius: Radius, pieces: [Piece]) -> List<Count> {
   var counts = List.filled(pieces.size, Count {})
-  var order = List.filled_by(pieces.size, index => index)
-  order.sort_by_int(index => pieces[index].steps)
   (rule, window) = (Rule(tuning), lanes.span<T>(-radius, 2 * radius + 1))
-  for batch in order.chunks(lane_count) { count_batch(rule, window, pieces, batch, edit counts) }
+  counts.parallel_chunks(pieces_in_job, (first, edit part) => {
+    var order = List.filled_by(part.size, index => index)
+    order.sort_by_int(index => pieces[first + index].steps)
+    for batch in order.chunks(lane_count) {
+      count_batch(rule, window, pieces[first..], batch, edit part)
+    }
+  })
+
   counts
 }

@@ -15,6 +15,12 @@ import ./unresolved
 // Traces wait in lists, which are dealt with when they have this many.
 const batch_size = 512
 
+// The open traces may hold this many stops: 32 MB of them, or half the size of a plain survey's
+// bitmap.
+fn most_stops(plan: Plan) -> Int { max(1 << 21, plan.radius * plan.radius / 64) }
+
+type TooLong {}
+
 type Sweep {
   corner: F64,  // No state of the window is further out.
   judge: Judge,
@@ -48,6 +54,7 @@ inline fn Sweep.sort(edit self, plan: Plan, take one: Trace) {
 fn Sweep.join(edit self, plan: Plan) {
   for one in take trace.join(replace(edit @open, [])) { @sort(plan, one) }
   @join_at = 2 * @open.size + batch_size
+  if @open.sum(one => one.stops.size + 4) > most_stops(plan) { fail TooLong {} }
 }
 
 fn Sweep.settle_near_misses<T: Word>(edit self, plan: Plan) {
@@ -98,11 +105,16 @@ fn sweep_with<T: Word>(plan: Plan, top: Size, rings: Size) -> (Tally, List<Ornam
   (all.tally, all.judge.finish(plan))
 }
 
-// Returns none if an orbit may come near the end of the 32-bit range, which lanes don't test for.
-pub fn sweep(plan: Plan, top: Size, rings: Size) -> (Tally, List<Ornament>)? {
+fn sweep_in_range(plan: Plan, top: Size, rings: Size) -> (Tally, List<Ornament>) {
   if plan.section.is_strip {
     { return sweep_with<i16>(plan, top, rings) } catch TooFar(_) {}
   }
 
-  sweep_with<i32>(plan, top, rings) catch TooFar(_) { none }
+  sweep_with<i32>(plan, top, rings)
+}
+
+// Returns none if an orbit may come near the end of the 32-bit range, which lanes don't test for,
+// or if the unresolved orbits would take too much memory. The plain survey has neither problem.
+pub fn sweep(plan: Plan, top: Size, rings: Size) -> (Tally, List<Ornament>)? {
+  sweep_in_range(plan, top, rings) catch _ { none }
 }

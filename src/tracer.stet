@@ -21,9 +21,6 @@ const last_crew = 32
 // The lanes take this many steps between looks at the bitmap, and at their radii.
 pub const block_steps = 16
 
-// The most steps from one stop to the next.
-const longest_piece = 1 << 20
-
 // Every `tick` steps, the lanes record stops and are checked. It's a multiple of `block_steps`.
 pub data Plan {
   tuning: Tuning,
@@ -37,6 +34,9 @@ pub data Plan {
 pub fn Plan.new(tuning: Tuning, radius: Radius, budget: Budget, tick: Size = 1024) -> Plan {
   Plan { tuning, radius, budget, lens: Lens(tuning), section: Section(tuning, radius), tick }
 }
+
+// Working out an unresolved orbit replays a few pieces for each budget of steps.
+fn Plan.longest_piece(self) -> Int { min(@budget / 128, 1 << 20) }
 
 // Every state of a closed orbit lies between these radii, and one is within `slack` of each.
 pub data Extent { inner: F64, outer: F64, slack: F64 }
@@ -217,14 +217,14 @@ inline fn Crew.retire<T: Word, n>(edit self, lane: masks.Lane64, end: State?, ti
 }
 
 // Records stops, further apart as a trace grows, and gives up on a lane that's been away too long.
-fn Crew.tick<T: Word, n>(edit self, plan: Plan, limit: F32, finished: fn(take Trace)) {
+fn Crew.tick<T: Word, n, E>(edit self, plan: Plan, limit: F32, finished: fn(take Trace) fails E) {
   each_lane(replace(edit @has_marked, 0), lane => { @walkers[lane].quiet_since = @now })
   each_lane(@busy, lane => {
     if @most[lane] > limit { fail TooFar {} }
 
     edit walker = @walkers[lane]
     steps = @now - walker.began
-    if steps - (walker.stops.last()?.after else 0) >= min(steps / 16, longest_piece) {
+    if steps - (walker.stops.last()?.after else 0) >= min(steps / 16, plan.longest_piece()) {
       state = State { x: @x[lane].widened(), y: @y[lane].widened() }
       walker.stops.push(Stop { state, after: steps })
     }
@@ -238,13 +238,13 @@ fn Crew.tick<T: Word, n>(edit self, plan: Plan, limit: F32, finished: fn(take Tr
 }
 
 // Works until there are no more starts, and no more than `enough` lanes are busy.
-fn Crew.work<T: Word, n>(
+fn Crew.work<T: Word, n, E>(
   edit self,
   plan: Plan,
   course: Course<T>,
   enough: Size,
   edit visited: Marks,
-  finished: fn(take Trace),
+  finished: fn(take Trace) fails E,
 ) {
   var tick = @now - @now % plan.tick + plan.tick
   loop {
@@ -279,7 +279,7 @@ fn Crew.shrunk<T: Word, n>(self) -> Crew<T, last_crew> {
 }
 
 // Passes on each trace as it ends.
-pub fn trace_ring<T: Word>(plan: Plan, ring: Ring, finished: fn(take Trace)) {
+pub fn trace_ring<T: Word, E>(plan: Plan, ring: Ring, finished: fn(take Trace) fails E) {
   // A lane has to stay in range between samples and ticks, and for a lag either way.
   unseen_steps = plan.tick + block_steps + plan.section.lag
   limit = lanes.safe_radius<T>(plan.lens) - F64(unseen_steps) * plan.lens.drift

@@ -3,6 +3,7 @@
 // That survey starts from the first unvisited state in the window's rows, and walks until the
 // budget is spent or it meets the start of an earlier walk. Its steps thus depend on the order of
 // the orbit's states. The census of each piece says which piece the next walk starts in.
+import parallel
 import ./census { Count, Rank, no_rank }
 import ./lanes { Word }
 import ./oscillator { State, Tuning }
@@ -18,56 +19,103 @@ type Timeline {
   pieces: List<Piece> = [],
   counts: List<Count> = [],
   times: List<Int> = [],  // When each piece begins.
+
+  // A tournament for the first rank. Piece n is at pieces.size + n, and item n beat item 2n or
+  // 2n + 1.
+  winners: List<u32> = [],
+
+  replays: Map<Int, List<Visit>> = Map(),  // The visits of the pieces that were stepped lately.
+  replayed: Size = 0,
 }
 
-type Visit { rank: Rank, time: Int }
+// A state in the window. Its step counts from the start of its piece.
+type Visit { rank: Rank, step: i32 }
+
+const most_replayed = 1 << 16
 
 // The pieces that overlap a span of time.
 fn Timeline.between(self, from: Int, to: Int) -> (Int, Int) {
   (@times.partition_point(time => time <= from) - 1, @times.partition_point(time => time < to))
 }
 
-// Steps through one piece, and shows those of its states in a span that are in the window.
-fn Timeline.replay(self, index: Int, from: Int, to: Int, see: fn(Visit)) {
-  if @counts[index].inside == 0 { return }
-  var state = @pieces[index].start
-  for time in @times[index]..min(to, @times[index] + @pieces[index].steps) {
-    if time >= from and census.rank_of(state, @radius) is some(rank) { see(Visit { rank, time }) }
+fn Timeline.winner(self, one: u32, other: u32) -> u32 {
+  if @counts[other].first < @counts[one].first { other } else { one }
+}
+
+fn Timeline.hold_tournament(edit self) {
+  count = @pieces.size
+  @winners = List.filled_by(2 * count, index => u32(max(index - count, 0)))
+  for index in reverse 1..count {
+    @winners[index] = @winner(@winners[2 * index], @winners[2 * index + 1])
+  }
+}
+
+// Of a range of pieces, the one with the first rank.
+fn Timeline.first_piece(self, begin: Int, end: Int) -> Int? {
+  if begin >= end { return none }
+  var best = u32(begin), low = @pieces.size + begin, high = @pieces.size + end
+  while low < high {
+    if low % 2 == 1 { best = @winner(best, @winners[low]) }
+    if high % 2 == 1 { best = @winner(best, @winners[high - 1]) }
+    (low, high) = ((low + 1) / 2, high / 2)
+  }
+
+  Int(best)
+}
+
+fn Timeline.replay(self, piece: Piece) -> List<Visit> {
+  var visits = List<Visit>(), state = piece.start
+  for step in 0..piece.steps {
+    if census.rank_of(state, @radius) is some(rank) { visits.push(Visit { rank, step: i32(step) }) }
     state = @tuning.step(state) else panic("a trace stays in range")
   }
+
+  visits
 }
 
-fn Timeline.earliest(self, from: Int, to: Int) -> Int? {
+// A piece's visits in a span of time. Many walks can start in one piece, so they're remembered.
+fn Timeline.visits(edit self, index: Int, from: Int, to: Int) -> edit [Visit] {
+  if not @replays.has(index) {
+    if @replayed > most_replayed { (@replays, @replayed) = (Map(), 0) }
+    @replays[index] = @replay(@pieces[index])
+    @replayed += @counts[index].inside
+  }
+
+  began = @times[index]
+  edit all = @replays[index]
+  (first, end) = (
+    all.partition_point(visit => began + visit.step < from),
+    all.partition_point(visit => began + visit.step < to),
+  )
+  all[first..end]
+}
+
+fn Timeline.earliest(edit self, from: Int, to: Int) -> Int? {
   (begin, end) = @between(from, to)
-  var earliest: Int? = none
   for index in begin..end {
-    @replay(index, from, to, visit => { earliest = earliest else visit.time })
-    if earliest is not none { break }
+    if @counts[index].inside == 0 { continue }
+    step = @visits(index, from, to).first()?.step else continue
+    return @times[index] + step
   }
 
-  earliest
+  none
 }
 
-// The span's state that's first in the window's rows. Only its two outer pieces can be cut short.
-fn Timeline.first_ranked(self, from: Int, to: Int) -> Visit {
+// When the span's first state in the window's rows comes. Only its outer pieces can be cut short.
+fn Timeline.first_ranked(edit self, from: Int, to: Int) -> Int {
   (begin, end) = @between(from, to)
-  var best = Visit { rank: no_rank, time: from }
-  middle = if end - begin > 2 {
-    @counts[begin + 1..end - 1].find_min_by(one => one.first)
-  } else {
-    none
+  var best = no_rank, time = from
+  for index in [@first_piece(begin + 1, end - 1) else begin, begin, end - 1] {
+    if @counts[index].first >= best { continue }
+    visit = copy @visits(index, from, to).min_by(one => one.rank) else continue
+    if visit.rank < best { (best, time) = (visit.rank, @times[index] + visit.step) }
   }
 
-  for index in [begin + 1 + (middle else -1), begin, end - 1] {
-    if @counts[index].first >= best.rank { continue }
-    @replay(index, from, to, visit => if visit.rank < best.rank { best = visit })
-  }
-
-  best
+  time
 }
 
 // The steps of all the walks that start in a span. An earlier walk started at its end.
-fn Timeline.steps_walked(self, from: Int, to: Int, budget: Int) -> Int {
+fn Timeline.steps_walked(edit self, from: Int, to: Int, budget: Int) -> Int {
   var steps = 0, spans: List<(Int, Int)> = [(from, to)]
   while spans.pop() is some((begin, end)) {
     earliest = @earliest(begin, end) else continue
@@ -76,7 +124,7 @@ fn Timeline.steps_walked(self, from: Int, to: Int, budget: Int) -> Int {
       continue
     }
 
-    start = @first_ranked(earliest, end).time
+    start = @first_ranked(earliest, end)
     steps += min(budget, end - start)
     if start > earliest { spans.push((earliest, start)) }
     if end - start > budget { spans.push((start + budget, end)) }
@@ -111,8 +159,9 @@ fn tally_of(plan: Plan, whole: Trace, pieces: [Piece], counts: [Count]) -> Tally
     }
   }
 
+  line.hold_tournament()
   steps = if whole.is_closed() {
-    start = line.first_ranked(0, whole.steps).time
+    start = line.first_ranked(0, whole.steps)
     line.steps_walked(start, start + whole.steps, plan.budget)
   } else {
     line.steps_walked(0, length + plan.budget, plan.budget)
@@ -136,10 +185,13 @@ pub fn tally<T: Word>(plan: Plan, orbits: [Trace]) -> Tally {
   }
 
   counts = census.count<T>(plan.tuning, plan.radius, pieces)
-  var sum = Tally {}
-  for index, whole in orbits {
+  tallies = parallel.filled_by(orbits.size, index => {
     (begin, end) = (bounds[index], bounds[index + 1])
-    one = tally_of(plan, whole, pieces[begin..end], counts[begin..end])
+    tally_of(plan, orbits[index], pieces[begin..end], counts[begin..end])
+  })
+
+  var sum = Tally {}
+  for one in tallies {
     firsts = [sum.first_unresolved, one.first_unresolved].filter_map(first => first)
     sum.add(one)
     sum.first_unresolved = firsts.min_by(first => (first.start.y, first.start.x))
