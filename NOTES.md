@@ -1,6 +1,9 @@
 # Notes
 
 ## Open questions about the spec
+- Must the bitmap have a bit for every starting point? I read it as the means of tracing each closed
+  orbit once. So in most hunts it covers only a strip that every orbit through the window has to
+  cross. An orbit that may win a place is stepped again to score it, as it is to draw it.
 - May "a shifted copy" be the sum of two? With one copy, nearly every orbit is a plain ring. So each
   half of a step may add or subtract a second, finer copy. The spec's plain step is the case with none.
 - "A few hundred million steps" is read as the size of a whole hunt, and "the step budget" as a limit
@@ -13,6 +16,7 @@
 4. A hunt accounts for every starting point, and traces each closed orbit once.
 5. Only shifts and additions move the pen, and damping never widens a swing.
 6. A hunt of a million starting points and a few hundred million steps takes seconds.
+7. A sweep reports exactly what the plain survey would, on any number of cores.
 
 ## Other rules
 - Shifts round down, so an orbit's centre is usually off the origin, and far off for a large shift.
@@ -23,6 +27,9 @@
   exits with 1.
 - `-o` always writes a PNG, whatever the name, and replaces a file that's there.
 - A hunt counts unresolved starting points and not orbits, and names the first with its reason.
+- A hunt's steps are the plain survey's: each closed orbit once, and a walk from each unresolved start
+  that's still unvisited, in row order, until the budget ends or it meets a visited start. A sweep
+  takes somewhat more, and doesn't count them.
 - A tuning that's given twice is searched once.
 - Every tuning's best ornament is listed before any tuning's second best, so scores can rise down the
   list. A tuning shows one ornament for each period, since many have mirror images.
@@ -30,5 +37,6 @@
 - An ornament is drawn with its ellipse straightened into a circle, and colored by distance from the
   centre. A figure is colored by time.
 - A gallery is in reading order. It's made wider than `--size` if an ornament would get no pixel.
-- To bound memory, a radius is at most 32,767 (512 MB for each core), and a picture 8,192 pixels wide.
+- To bound memory, a radius is at most 32,767 (a bitmap of up to 512 MB for each core), and a picture
+  8,192 pixels wide.
 - Shifts are 0 to 31, and a second copy's shift is larger than the first's. Rates are 0.001 to 100.

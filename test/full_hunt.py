@@ -6,7 +6,7 @@ import subprocess
 
 
 def hunt(arguments):
-    # The largest takes about 3 seconds. The limit leaves room for a slow and busy machine.
+    # The largest takes under a second. The limit leaves room for a slow and busy machine.
     command = [os.environ["PROGRAM"], "hunt", "-o", "gallery.png", *arguments.split()]
     report = subprocess.run(command, check=True, capture_output=True, text=True, timeout=40).stdout
     captions = re.findall(r"period (\d+): orbit (\S+) (\S+) -s (\S+),(\S+)", report)
