@@ -2,7 +2,6 @@
 //
 // To share a hunt among cores, a section is cut into rings, which orbits seldom leave. Each has a
 // bitmap of its own, in which the other rings' states count as visited.
-import hint
 import masks
 import ./lanes { RoughLens }
 import ./lens { Lens }
@@ -74,7 +73,6 @@ simd fn Ring.fill(self, rough: RoughLens, corner: State, edit slab: [u64]) -> Bo
 
 // Sets the bits of the states that are outside two squared radii.
 simd fn split_word(rough: RoughLens, x: i32, y: i32, inner: F32, outer: F32) -> u64 {
-  hint.no_inline()
   masks.bitmask_x64(k => {
     squared = rough.squared_radius(x +% i32(k), y)
     (squared < inner) | (squared >= outer)

@@ -3,7 +3,6 @@
 // Each lane starts from an unvisited state, and marks the section's states as it passes them. It
 // stops at one that's marked already. Orbits never merge, so that's where a trace began: this one,
 // or another on the same orbit. The traces thus cover each orbit once, end to end.
-import hint
 import masks
 import ./lanes { RoughLens, Rule, Span, Word, each_lane }
 import ./lens { Lens }
@@ -156,7 +155,6 @@ inline fn Crew.mark<T: Word, n>(edit self, edit visited: Marks) -> u64 {
     each_lane(pending, lane => {
       at = (masks.first_set_bit(@hits[lane]) * n + lane) & (block_steps * n - 1)
       if not visited.visit(@columns[at].unsigned(), @rows[at].unsigned()) {
-        hint.cold_path()
         going &= ~(u64(1) << lane)
         @ends[lane] = at
       }
