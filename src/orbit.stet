@@ -1,4 +1,5 @@
 // Follows one starting point until it returns.
+import ./exact
 import ./oscillator { State, Tuning }
 
 pub type Budget = Int where it >= 1
@@ -20,7 +21,7 @@ pub Fate is Shown {
 
 // Where plain stepping is after this many steps, or none once it has left the range.
 spec fn after(tuning: Tuning, start: State, steps: Int) -> State? {
-  if steps <= 0 { start } else { tuning.step(try after(tuning, start, steps - 1)) }
+  if steps <= 0 { start } else { exact.step(tuning, try after(tuning, start, steps - 1)) }
 }
 
 // Whether each of the first steps lands in range, and somewhere other than the start.

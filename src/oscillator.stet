@@ -5,6 +5,7 @@
 //
 // Each line changes one number by an amount that depends only on the other. So however the shifts
 // round, running the lines backward undoes them.
+import ./exact
 
 pub type Shift = Int where 0 <= it <= 31
 
@@ -25,6 +26,8 @@ fn is_finer(trim: Trim, shift: Shift) -> Bool {
 }
 
 inline fn Pull.of(self, value: i32) -> Int {
+  claim result == exact.pulled(self, value)
+
   copied = Int(value) >> @shift
   match @trim {
     :plain => copied
@@ -36,6 +39,7 @@ inline fn Pull.of(self, value: i32) -> Int {
 // Returns none if the next state is outside the integer range.
 pub inline fn Tuning.step(self, state: State) -> State? {
   claim never panics
+  claim result == exact.step(self, state)
 
   x = try i32.of(Int(state.x) - @on_x.of(state.y))
   y = try i32.of(Int(state.y) + @on_y.of(x))
