@@ -20,16 +20,16 @@ pub Fate is Shown {
 }
 
 // Where plain stepping is after this many steps, or none once it has left the range.
-spec fn after(tuning: Tuning, start: State, steps: Int) -> State? {
+pub spec fn after(tuning: Tuning, start: State, steps: Int) -> State? {
   if steps <= 0 { start } else { exact.step(tuning, try after(tuning, start, steps - 1)) }
 }
 
 // Whether each of the first steps lands in range, and somewhere other than the start.
-spec fn stays_away(tuning: Tuning, start: State, steps: Int) -> Bool {
+pub spec fn stays_away(tuning: Tuning, start: State, steps: Int) -> Bool {
   every n in 1..=steps { after(tuning, start, n) is some(state) and state != start }
 }
 
-spec fn is_true(fate: Fate, tuning: Tuning, start: State, budget: Int) -> Bool {
+pub spec fn is_true(fate: Fate, tuning: Tuning, start: State, budget: Int) -> Bool {
   match fate {
     :closed(period) => 1 <= period <= budget
       and after(tuning, start, period) == start
