@@ -2,10 +2,10 @@
 import parallel
 import ./lace
 import ./lens { Lens }
-import ./orbit { Budget }
-import ./oscillator { Pull, Tuning }
+import ./orbit { Budget, Fate }
+import ./oscillator { Pull, State, Tuning }
 import ./ranking { Ornament, Ranking }
-import ./survey { Tally }
+import ./survey { ClosedOrbit, Tally }
 import ./sweep
 import ./tracer { Plan }
 import ./window { Radius }
@@ -33,6 +33,32 @@ pub fn catalog() -> List<Tuning> {
 
 pub data Findings { tunings: Size, tally: Tally, best: List<Ornament> }
 
+// Each period and reason that a report would show is what plain stepping finds.
+spec fn Findings.is_true(self, budget: Int) -> Bool {
+  @tally.has_true_examples(budget) and every ornament in @best { ornament.orbit.is_true(budget) }
+}
+
+data Example { tuning: Tuning, start: State, fate: Fate }
+
+fn example_of(closed: ClosedOrbit) -> Example {
+  Example { tuning: closed.tuning, start: closed.start, fate: :closed(closed.period) }
+}
+
+// Follows each start that a report would show, on all cores.
+fn Findings.agrees_with_stepping(self, budget: Budget) -> Bool {
+  claim if result { @is_true(budget) }
+
+  var examples = @best.map(ornament => example_of(ornament.orbit))
+  if @tally.longest is some(longest) { examples.push(example_of(longest)) }
+  if @tally.first_unresolved is some(first) {
+    if first.fate is :closed(_) { return false }
+    examples.push(Example { tuning: first.tuning, start: first.start, fate: first.fate })
+  }
+
+  fates = parallel.map(examples, one => orbit.fate_of(one.tuning, one.start, budget))
+  fates == examples.map(one => one.fate)
+}
+
 // A sweep follows every orbit to its end or far out of the window, which would waste a small
 // budget. A small window is over before the lanes fill.
 const least_swept_budget = 1 << 14
@@ -42,17 +68,25 @@ const least_swept_radius = 16
 const most_shared_states = 1 << 26
 
 pub fn survey_one(tuning: Tuning, radius: Radius, budget: Budget, top: Size) -> Findings {
+  claim result.is_true(budget)
+
   lens = Lens(tuning)
   var ranking = Ranking(top)
-  tally = survey.survey(tuning, radius, budget, (orbit, trail) => {
-    ranking.offer(Ornament { orbit, score: lace.score(lens, trail) })
+  tally = survey.survey(tuning, radius, budget, (closed, trail) => {
+    invariant every kept in ranking.best { kept.orbit.is_true(budget) }
+
+    ranking.offer(Ornament { orbit: closed, score: lace.score(lens, trail) })
   })
 
   Findings { tunings: 1, tally, best: ranking.best }
 }
 
-fn hunt_one(tuning: Tuning, radius: Radius, budget: Budget, top: Size, rings: Size) -> Findings {
-  if budget >= least_swept_budget and radius >= least_swept_radius {
+type Method = plain | swept(rings: Size)
+
+fn hunt_one(tuning: Tuning, radius: Radius, budget: Budget, top: Size, method: Method) -> Findings {
+  claim if method is :plain { result.is_true(budget) }
+
+  if method is :swept(rings) {
     plan = Plan(tuning, radius, budget)
     shares = if plan.section.size() <= most_shared_states { rings } else { 1 }
     if sweep.sweep(plan, top, shares) is some((tally, best)) {
@@ -63,41 +97,93 @@ fn hunt_one(tuning: Tuning, radius: Radius, budget: Budget, top: Size, rings: Si
   survey_one(tuning, radius, budget, top)
 }
 
-// Enough jobs to keep a few cores busy to the end.
-const least_jobs = 8
-
 // One tuning's ornaments look alike, so every tuning's best comes before any tuning's second best.
-pub fn hunt(tunings: [Tuning], radius: Radius, budget: Budget, top: Size) -> Findings {
-  require tunings.size > 0
-
-  // Each tuning ranks only its share of the places, unless another can't fill its own.
-  rings = least_jobs.ceil_div(tunings.size)
-  share = top.ceil_div(tunings.size)
-  var found = parallel.map(tunings, tuning => hunt_one(tuning, radius, budget, share, rings))
-  if share < top and found.sum(one => one.best.size) < top {
-    found.parallel_each((index, edit one) => {
-      if one.best.size == share { one = hunt_one(tunings[index], radius, budget, top, rings) }
-    })
+fn combined(found: [Findings], top: Size) -> Findings {
+  claim every budget: Int {
+    if (every one in found { one.is_true(budget) }) { result.is_true(budget) }
   }
 
   var tally = Tally {}, placed = List<(Int, Ornament)>()
   for one in found {
+    invariant every budget: Int {
+      if (every each in found { each.is_true(budget) }) {
+        tally.has_true_examples(budget) and every pair in placed { pair.1.orbit.is_true(budget) }
+      }
+    }
+
     tally.add(one.tally)
-    for place, ornament in one.best { placed.push((place, ornament)) }
+    for place, ornament in one.best {
+      invariant every budget: Int {
+        if (every each in found { each.is_true(budget) }) {
+          every pair in placed { pair.1.orbit.is_true(budget) }
+        }
+      }
+
+      placed.push((place, ornament))
+    }
   }
 
   placed.sort_by(((place, ornament)) => (place, -ornament.score))
-  Findings { tunings: tunings.size, tally, best: placed.first_items(top).map(pair => pair.1) }
+  Findings { tunings: found.size, tally, best: placed.first_items(top).map(pair => pair.1) }
 }
 
-pub fn Findings.summary(self) -> Text {
+fn search(
+  tunings: [Tuning],
+  radius: Radius,
+  budget: Budget,
+  top: Size,
+  method: Method,
+) -> Findings {
+  require tunings.size > 0
+  claim if method is :plain { result.is_true(budget) }
+
+  // Each tuning ranks only its share of the places, unless another can't fill its own.
+  share = top.ceil_div(tunings.size)
+  var found = parallel.map(tunings, tuning => hunt_one(tuning, radius, budget, share, method))
+  if share < top and found.sum(one => one.best.size) < top {
+    found.parallel_each((index, edit one) => {
+      invariant if method is :plain {
+        every each in found { each.is_true(budget) }
+      }
+
+      if one.best.size == share { one = hunt_one(tunings[index], radius, budget, top, method) }
+    })
+  }
+
+  combined(found, top)
+}
+
+// Enough jobs to keep a few cores busy to the end.
+const least_jobs = 8
+
+// A sweep isn't proved, so what it would show is stepped again. The plain survey is, and takes over
+// if they disagree.
+pub fn hunt(tunings: [Tuning], radius: Radius, budget: Budget, top: Size) -> Findings {
+  require tunings.size > 0
+  claim result.is_true(budget)
+
+  if budget >= least_swept_budget and radius >= least_swept_radius {
+    swept = search(tunings, radius, budget, top, :swept(least_jobs.ceil_div(tunings.size)))
+    if swept.agrees_with_stepping(budget) { return swept }
+  }
+
+  search(tunings, radius, budget, top, :plain)
+}
+
+pub fn Findings.summary(self, budget: ProofOnly<Int>) -> Text {
+  proved require @is_true(budget)
+  claim result.contains("\nlongest period     {(@tally.longest?.period else 0).with_commas()}\n")
+  claim if @tally.first_unresolved is some(first) {
+    result.ends_with("such as orbit {first.start} -s {first.tuning} ({first.fate})")
+  }
+
   starts = @tally.closed_starts + @tally.unresolved_starts
   var text = """
     tunings            {@tunings.with_commas()}
     starting points    {starts.with_commas()}
     steps              {@tally.steps.with_commas()}
     closed orbits      {@tally.closed_orbits.with_commas()}
-    longest period     {@tally.longest_period.with_commas()}
+    longest period     {@tally.longest_period().with_commas()}
     unresolved starts  {@tally.unresolved_starts.with_commas()}
     """
   if @tally.first_unresolved is some(first) {

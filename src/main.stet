@@ -129,7 +129,7 @@ fn run_draw(options: DrawOptions) {
 fn run_hunt(options: HuntOptions) {
   tunings = if options.shifts.is_empty() { hunt.catalog() } else { Set.of(options.shifts).keys() }
   findings = hunt.hunt(tunings, options.radius, options.budget, options.top)
-  Console.print(findings.summary())
+  Console.print(findings.summary(proof_only(options.budget)))
   if findings.best.is_empty() { return }
 
   out = options.out?.path()

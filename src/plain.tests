@@ -1,6 +1,7 @@
 // A slow and obvious version of the spec, which tests compare the program with. It divides where
 // the program shifts, and calls none of the program's arithmetic.
 import ./canvas { Canvas }
+import ./hunt { Findings }
 import ./orbit { Fate }
 import ./oscillator { Pull, State, Tuning }
 
@@ -32,6 +33,18 @@ pub fn fate(tuning: Tuning, start: State, budget: Int) -> Fate {
   }
 
   :closed(steps)
+}
+
+// A sweep may name another of the longest orbits than the survey does, or another of its states.
+// This checks the one that's named, and leaves only its period to compare.
+pub fn comparable(findings: Findings) -> Findings {
+  var same = findings
+  if edit same.tally.longest is some(longest) {
+    expect fate(longest.tuning, longest.start, longest.period) == :closed(longest.period)
+    longest.start = State { x: 0, y: 0 }
+  }
+
+  same
 }
 
 pub fn total_ink(sheet: Canvas) -> F32 {

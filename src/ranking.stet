@@ -34,6 +34,8 @@ pub fn Ranking.would_keep(self, ornament: Ornament) -> Bool {
 }
 
 pub fn Ranking.offer(edit self, ornament: Ornament) {
+  claim every kept in @best { kept == ornament or (old @best).has(kept) }
+
   if not @would_keep(ornament) { return }
   if @twin_of(ornament) is some(twin) { _ = @best.remove(twin) }
   @best.insert(@best.partition_point(kept => kept.beats(ornament)), ornament)
@@ -42,5 +44,8 @@ pub fn Ranking.offer(edit self, ornament: Ornament) {
 
 // Ends with the command that draws the ornament by itself.
 pub fn Ornament.caption(self, rank: Int) -> Text {
+  proved require @orbit.is_true(@orbit.period)
+  claim result.ends_with(", period {@orbit.period}: orbit {@orbit.start} -s {@orbit.tuning}")
+
   "{rank}. score {@score}, period {@orbit.period}: orbit {@orbit.start} -s {@orbit.tuning}"
 }

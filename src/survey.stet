@@ -14,8 +14,29 @@ pub data Tally {
   closed_starts: Int = 0,
   unresolved_starts: Int = 0,
   steps: Int = 0,
-  longest_period: Int = 0,
+  longest: ClosedOrbit? = none,  // Any one that has the longest period, by any of its states.
   first_unresolved: UnresolvedOrbit? = none,
+}
+
+pub fn Tally.longest_period(self) -> Int { @longest?.period else 0 }
+
+pub inline fn Tally.keep_if_longest(edit self, closed: ClosedOrbit) {
+  if closed.period > @longest_period() { @longest = closed }
+}
+
+// Plain stepping first returns to the start after just this period, which is within the budget.
+pub spec fn ClosedOrbit.is_true(self, budget: Int) -> Bool {
+  orbit.is_true(:closed(@period), @tuning, @start, budget)
+}
+
+// Plain stepping doesn't return to the start, for just this reason.
+pub spec fn UnresolvedOrbit.is_true(self, budget: Int) -> Bool {
+  @fate is not :closed(_) and orbit.is_true(@fate, @tuning, @start, budget)
+}
+
+pub spec fn Tally.has_true_examples(self, budget: Int) -> Bool {
+  (if @longest is some(longest) { longest.is_true(budget) })
+    and (if @first_unresolved is some(first) { first.is_true(budget) })
 }
 
 pub fn Tally.add(edit self, other: Tally) {
@@ -23,7 +44,7 @@ pub fn Tally.add(edit self, other: Tally) {
   @closed_starts += other.closed_starts
   @unresolved_starts += other.unresolved_starts
   @steps += other.steps
-  @longest_period = max(@longest_period, other.longest_period)
+  if other.longest is some(longest) { @keep_if_longest(longest) }
   @first_unresolved = @first_unresolved else other.first_unresolved
 }
 
@@ -60,7 +81,7 @@ spec fn is_longest(period: Int, tuning: Tuning, budget: Int, is_seen: fn(State) 
   }) and (period == 0 or any s: State { is_seen(s) and period_of(tuning, s, budget) == period })
 }
 
-// It's the first in the window's rows, with its true reason. If there's none, every start closes.
+// It's the first in the window's rows. If there's none, every start closes.
 spec fn is_first_unresolved(
   found: UnresolvedOrbit?,
   tuning: Tuning,
@@ -72,13 +93,9 @@ spec fn is_first_unresolved(
     if is_seen(s) { period_of(tuning, s, budget) > 0 }
   }
 
-  first.tuning == tuning
-    and is_inside(radius, first.start)
-    and first.fate is not :closed(_)
-    and orbit.is_true(first.fate, tuning, first.start, budget)
-    and every s: State {
-      if is_inside(radius, s) and is_before(s, first.start) { period_of(tuning, s, budget) > 0 }
-    }
+  first.tuning == tuning and is_inside(radius, first.start) and every s: State {
+    if is_inside(radius, s) and is_before(s, first.start) { period_of(tuning, s, budget) > 0 }
+  }
 }
 
 // What one walk did. It has no fate if it stopped at a state that an earlier walk had visited.
@@ -133,9 +150,10 @@ pub fn survey<E>(
   budget: Budget,
   found: fn(ClosedOrbit, [State]) fails E,
 ) -> Tally {
+  claim if succeeds { result.has_true_examples(budget) }
   claim if succeeds { has_true_totals(result, tuning, radius, budget) }
   claim if succeeds {
-    is_longest(result.longest_period, tuning, budget, s => is_inside(radius, s))
+    is_longest(result.longest_period(), tuning, budget, s => is_inside(radius, s))
   }
 
   claim if succeeds {
@@ -145,8 +163,9 @@ pub fn survey<E>(
   var visited = Window(radius), trail = List<State>(), tally = Tally {}
   loop {
     invariant visited.radius == radius and has_whole_orbits(visited, tuning, budget)
+    invariant tally.has_true_examples(budget)
     invariant has_totals_so_far(tally, visited, tuning, budget)
-    invariant is_longest(tally.longest_period, tuning, budget, s => visited.has_visited(s))
+    invariant is_longest(tally.longest_period(), tuning, budget, s => visited.has_visited(s))
     invariant is_first_unresolved(
       tally.first_unresolved,
       tuning,
@@ -171,8 +190,9 @@ pub fn survey<E>(
     if walked.fate is some(:closed(period)) {
       tally.closed_orbits += 1
       tally.closed_starts += walked.new_starts
-      tally.longest_period = max(tally.longest_period, period)
-      found(ClosedOrbit { tuning, start, period }, trail)
+      closed = ClosedOrbit { tuning, start, period }
+      tally.keep_if_longest(closed)
+      found(closed, trail)
     } else {
       tally.unresolved_starts += walked.new_starts
       if tally.first_unresolved is none and walked.fate is some(fate) {

@@ -48,7 +48,7 @@ fn check_against_plain_stepping(tuning: Tuning, radius: Radius, budget: Budget) 
     closed_starts,
     unresolved_starts: unresolved.size,
     steps: tally.steps,
-    longest_period: closed.map(one => one.period).max() else 0,
+    longest: closed.min_by(one => -one.period),
     first_unresolved: unresolved.first(),
   }
 
@@ -78,7 +78,7 @@ test "a small budget leaves just the long orbits unresolved" {
 
 test "an orbit whose period equals the budget is closed" {
   tally = check_against_plain_stepping(tuned("0,1"), 6, 60)
-  expect tally.longest_period == 60 and tally.unresolved_starts == 0
+  expect tally.longest_period() == 60 and tally.unresolved_starts == 0
 }
 
 test "a walk stops where it meets an unresolved one" {

@@ -7,7 +7,7 @@ import ./lanes { Word }
 import ./marks { Ring }
 import ./ranking { Ornament }
 import ./section
-import ./survey { Tally }
+import ./survey { ClosedOrbit, Tally }
 import ./trace { Piece, Trace }
 import ./tracer { Plan, TooFar }
 import ./unresolved
@@ -37,7 +37,12 @@ fn Sweep.new(plan: Plan, top: Size) -> Sweep {
 inline fn Sweep.count(edit self, plan: Plan, take orbit: Trace) {
   @tally.closed_orbits += 1
   @tally.steps += orbit.steps
-  @tally.longest_period = max(@tally.longest_period, orbit.steps)
+  @tally.keep_if_longest(ClosedOrbit {
+    tuning: plan.tuning,
+    start: orbit.start,
+    period: orbit.steps,
+  })
+
   @judge.enter(plan, orbit)
 }
 

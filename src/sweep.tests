@@ -1,6 +1,6 @@
 import ./hunt
 import ./oscillator { Tuning }
-import ./plain { tuned }
+import ./plain { comparable, tuned }
 
 type SmallRadius = Int where 0 <= it <= 40
 type SmallBudget = Int where 1 <= it <= 600
@@ -9,7 +9,8 @@ type Rings = Int where 1 <= it <= 4
 fn check_against_survey(tuning: Tuning, radius: Int, budget: Int, rings: Size) -> Tally? {
   top = 3 * rings - 2
   (tally, best) = try sweep(Plan(tuning, radius, budget, tick: 32), top, rings)
-  expect hunt.Findings { tunings: 1, tally, best } == hunt.survey_one(tuning, radius, budget, top)
+  expect comparable(hunt.Findings { tunings: 1, tally, best })
+    == comparable(hunt.survey_one(tuning, radius, budget, top))
   tally
 }
 
