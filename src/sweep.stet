@@ -21,6 +21,13 @@ fn most_stops(plan: Plan) -> Int { max(1 << 21, plan.radius * plan.radius / 64) 
 
 type TooLong {}
 
+// Orbits that weave in and out of a ring are cut into pieces of a step or two, which cost far more
+// memory and time than the rings save. Other orbits' pieces have hundreds of steps.
+type TooRagged {}
+
+const most_ragged_stops = 1 << 17
+const least_smooth_piece = 32
+
 type Sweep {
   corner: F64,  // No state of the window is further out.
   judge: Judge,
@@ -59,7 +66,15 @@ inline fn Sweep.sort(edit self, plan: Plan, take one: Trace) {
 fn Sweep.join(edit self, plan: Plan) {
   for one in take trace.join(replace(edit @open, [])) { @sort(plan, one) }
   @join_at = 2 * @open.size + batch_size
-  if @open.sum(one => one.stops.size + 4) > most_stops(plan) { fail TooLong {} }
+  if @open_stops() > most_stops(plan) { fail TooLong {} }
+}
+
+// A trace itself takes as much memory as four stops.
+fn Sweep.open_stops(self) -> Int { @open.sum(one => one.stops.size + 4) }
+
+fn Sweep.is_ragged(self) -> Bool {
+  stops = @open_stops()
+  stops > most_ragged_stops and @open.sum(one => one.steps) < least_smooth_piece * stops
 }
 
 fn Sweep.settle_near_misses<T: Word>(edit self, plan: Plan) {
@@ -77,7 +92,11 @@ fn sweep_ring<T: Word>(plan: Plan, top: Size, ring: Ring) -> Sweep {
   var found = Sweep(plan, top)
   tracer.trace_ring<T>(plan, ring, (take one) => {
     found.sort(plan, one)
-    if found.open.size >= found.join_at { found.join(plan) }
+    if found.open.size >= found.join_at {
+      found.join(plan)
+      if ring.count > 1 and found.is_ragged() { fail TooRagged {} }
+    }
+
     if found.near_misses.size >= batch_size { found.settle_near_misses<T>(plan) }
   })
 
@@ -121,5 +140,9 @@ fn sweep_in_range(plan: Plan, top: Size, rings: Size) -> (Tally, List<Ornament>)
 // Returns none if an orbit may come near the end of the 32-bit range, which lanes don't test for,
 // or if the unresolved orbits would take too much memory. The plain survey has neither problem.
 pub fn sweep(plan: Plan, top: Size, rings: Size) -> (Tally, List<Ornament>)? {
-  sweep_in_range(plan, top, rings) catch _ { none }
+  {
+    sweep_in_range(plan, top, rings) catch TooRagged(_) { sweep_in_range(plan, top, 1) }
+  } catch _ {
+    none
+  }
 }

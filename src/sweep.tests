@@ -68,3 +68,8 @@ test "a sweep gives up before its open traces take too much memory" {
 
   expect found.join(plan) fails TooLong {}
 }
+
+test "rings that cut orbits into short pieces are given up for a single one" {
+  plan = Plan(tuned("10,12"), 1500, 1_000_000)
+  expect sweep_ring<i32>(plan, 1, Ring { index: 3, count: 8 }) fails TooRagged {}
+}
