@@ -8,7 +8,7 @@ import ./ranking { Ornament, Ranking }
 import ./survey { ClosedOrbit, Tally }
 import ./sweep
 import ./tracer { Plan }
-import ./window { Radius }
+import ./window { Radius, area }
 
 // The tunings to search if the user names none. Strong pulls turn a state by a large angle in each
 // step, and the ornaments appear where that is close to a simple fraction of a turn.
@@ -36,6 +36,11 @@ pub data Findings { tunings: Size, tally: Tally, best: List<Ornament> }
 // Each period and reason that a report would show is what plain stepping finds.
 spec fn Findings.is_true(self, budget: Int) -> Bool {
   @tally.has_true_examples(budget) and every ornament in @best { ornament.orbit.is_true(budget) }
+}
+
+// As many starts were found to be closed or unresolved as there are.
+spec fn Findings.has_starts(self, count: Int) -> Bool {
+  @tally.closed_starts + @tally.unresolved_starts == count
 }
 
 data Example { tuning: Tuning, start: State, fate: Fate }
@@ -68,7 +73,7 @@ const least_swept_radius = 16
 const most_shared_states = 1 << 26
 
 pub fn survey_one(tuning: Tuning, radius: Radius, budget: Budget, top: Size) -> Findings {
-  claim result.is_true(budget)
+  claim result.is_true(budget), result.has_starts(area(radius))
 
   lens = Lens(tuning)
   var ranking = Ranking(top)
@@ -85,11 +90,15 @@ type Method = plain | swept(rings: Size)
 
 fn hunt_one(tuning: Tuning, radius: Radius, budget: Budget, top: Size, method: Method) -> Findings {
   claim if method is :plain { result.is_true(budget) }
+  claim result.has_starts(area(radius))
 
   if method is :swept(rings) {
     plan = Plan(tuning, radius, budget)
     shares = if plan.section.size() <= most_shared_states { rings } else { 1 }
-    if sweep.sweep(plan, top, shares) is some((tally, best)) {
+    side = 2 * radius + 1
+
+    // A sweep counts the starts that it comes to. That its strip catches them all rests on floats.
+    if sweep.sweep(plan, top, shares) is some((tally, best)) and tally.starts() == side * side {
       return Findings { tunings: 1, tally, best }
     }
   }
@@ -99,12 +108,15 @@ fn hunt_one(tuning: Tuning, radius: Radius, budget: Budget, top: Size, method: M
 
 // One tuning's ornaments look alike, so every tuning's best comes before any tuning's second best.
 fn combined(found: [Findings], top: Size) -> Findings {
+  claim result.has_starts(found.sum(one => one.tally.closed_starts + one.tally.unresolved_starts))
   claim every budget: Int {
     if (every one in found { one.is_true(budget) }) { result.is_true(budget) }
   }
 
   var tally = Tally {}, placed = List<(Int, Ornament)>()
-  for one in found {
+  for index, one in found {
+    invariant tally.closed_starts + tally.unresolved_starts
+      == found[..index].sum(each => each.tally.closed_starts + each.tally.unresolved_starts)
     invariant every budget: Int {
       if (every each in found { each.is_true(budget) }) {
         tally.has_true_examples(budget) and every pair in placed { pair.1.orbit.is_true(budget) }
@@ -136,12 +148,14 @@ fn search(
 ) -> Findings {
   require tunings.size > 0
   claim if method is :plain { result.is_true(budget) }
+  claim result.has_starts(tunings.size * area(radius))
 
   // Each tuning ranks only its share of the places, unless another can't fill its own.
   share = top.ceil_div(tunings.size)
   var found = parallel.map(tunings, tuning => hunt_one(tuning, radius, budget, share, method))
   if share < top and found.sum(one => one.best.size) < top {
     found.parallel_each((index, edit one) => {
+      invariant every each in found { each.has_starts(area(radius)) }
       invariant if method is :plain {
         every each in found { each.is_true(budget) }
       }
@@ -160,7 +174,7 @@ const least_jobs = 8
 // if they disagree.
 pub fn hunt(tunings: [Tuning], radius: Radius, budget: Budget, top: Size) -> Findings {
   require tunings.size > 0
-  claim result.is_true(budget)
+  claim result.is_true(budget), result.has_starts(tunings.size * area(radius))
 
   if budget >= least_swept_budget and radius >= least_swept_radius {
     swept = search(tunings, radius, budget, top, :swept(least_jobs.ceil_div(tunings.size)))
@@ -177,10 +191,9 @@ pub fn Findings.summary(self, budget: ProofOnly<Int>) -> Text {
     result.ends_with("such as orbit {first.start} -s {first.tuning} ({first.fate})")
   }
 
-  starts = @tally.closed_starts + @tally.unresolved_starts
   var text = """
     tunings            {@tunings.with_commas()}
-    starting points    {starts.with_commas()}
+    starting points    {@tally.starts().with_commas()}
     steps              {@tally.steps.with_commas()}
     closed orbits      {@tally.closed_orbits.with_commas()}
     longest period     {@tally.longest_period().with_commas()}

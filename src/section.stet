@@ -27,7 +27,7 @@ pub type Section {
 const longest_lag = 512
 
 // The largest radius of a state in the window.
-pub fn corner_radius(lens: Lens, radius: Radius) -> F64 {
+fn corner_radius(lens: Lens, radius: Radius) -> F64 {
   var largest = 0.0
   for x in [-radius, radius] {
     for y in [-radius, radius] {

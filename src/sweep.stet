@@ -1,18 +1,16 @@
 // The fast survey. It gives the same tally and ornaments as src/survey does, from traces that run
 // side by side.
 import parallel
-import ./census
 import ./judge { Judge }
 import ./lanes { Word }
 import ./marks { Ring }
 import ./ranking { Ornament }
-import ./section
 import ./survey { ClosedOrbit, Tally }
-import ./trace { Piece, Trace }
+import ./trace { Trace }
 import ./tracer { Plan, TooFar }
 import ./unresolved
 
-// Traces wait in lists, which are dealt with when they have this many.
+// Open traces are joined when there are this many new ones, or more.
 const batch_size = 512
 
 // The open traces may hold this many stops: 32 MB of them, or half the size of a plain survey's
@@ -29,20 +27,17 @@ const most_ragged_stops = 1 << 17
 const least_smooth_piece = 32
 
 type Sweep {
-  corner: F64,  // No state of the window is further out.
   judge: Judge,
   tally: Tally = Tally {},
   open: List<Trace> = [],  // Parts of orbits, and whole ones that are over the budget.
   join_at: Size = batch_size,
-  near_misses: List<Trace> = [],  // Closed orbits that may or may not pass through the window.
 }
 
-fn Sweep.new(plan: Plan, top: Size) -> Sweep {
-  Sweep { corner: section.corner_radius(plan.lens, plan.radius), judge: Judge(top) }
-}
+fn Sweep.new(top: Size) -> Sweep { Sweep { judge: Judge(top) } }
 
 inline fn Sweep.count(edit self, plan: Plan, take orbit: Trace) {
   @tally.closed_orbits += 1
+  @tally.closed_starts += orbit.inside
   @tally.steps += orbit.steps
   @tally.keep_if_longest(ClosedOrbit {
     tuning: plan.tuning,
@@ -56,10 +51,8 @@ inline fn Sweep.count(edit self, plan: Plan, take orbit: Trace) {
 inline fn Sweep.sort(edit self, plan: Plan, take one: Trace) {
   if not one.is_closed() or one.steps > plan.budget {
     @open.push(one)
-  } else if one.is_seen_inside {
+  } else if one.inside > 0 {
     @count(plan, one)
-  } else if plan.extent_of(one).inner <= @corner {
-    @near_misses.push(one)
   }
 }
 
@@ -77,37 +70,23 @@ fn Sweep.is_ragged(self) -> Bool {
   stops > most_ragged_stops and @open.sum(one => one.steps) < least_smooth_piece * stops
 }
 
-fn Sweep.settle_near_misses<T: Word>(edit self, plan: Plan) {
-  var pieces = List<Piece>(), at = 0
-  for orbit in @near_misses { orbit.add_pieces(edit pieces) }
-  counts = census.count<T>(plan.tuning, plan.radius, pieces)
-  for orbit in take replace(edit @near_misses, []) {
-    end = at + orbit.stops.size + 1
-    if counts[at..end].any(one => one.inside > 0) { @count(plan, orbit) }
-    at = end
-  }
-}
-
 fn sweep_ring<T: Word>(plan: Plan, top: Size, ring: Ring) -> Sweep {
-  var found = Sweep(plan, top)
+  var found = Sweep(top)
   tracer.trace_ring<T>(plan, ring, (take one) => {
     found.sort(plan, one)
     if found.open.size >= found.join_at {
       found.join(plan)
       if ring.count > 1 and found.is_ragged() { fail TooRagged {} }
     }
-
-    if found.near_misses.size >= batch_size { found.settle_near_misses<T>(plan) }
   })
 
   found.join(plan)
-  found.settle_near_misses<T>(plan)
   if ring.count > 1 { found.judge.bound_short(plan) }
   found
 }
 
 fn sweep_with<T: Word>(plan: Plan, top: Size, rings: Size) -> (Tally, List<Ornament>) {
-  var all = Sweep(plan, top)
+  var all = Sweep(top)
 
   // The outermost ring has the longest traces, so it goes first.
   parts = parallel.filled_by(rings, index => sweep_ring<T>(plan, top, Ring {
@@ -122,10 +101,7 @@ fn sweep_with<T: Word>(plan: Plan, top: Size, rings: Size) -> (Tally, List<Ornam
   }
 
   all.join(plan)
-  all.settle_near_misses<T>(plan)
   all.tally.add(unresolved.tally<T>(plan, all.open))
-  side = 2 * plan.radius + 1
-  all.tally.closed_starts = side * side - all.tally.unresolved_starts
   (all.tally, all.judge.finish(plan))
 }
 

@@ -55,16 +55,8 @@ test "a sweep gives up before its open traces take too much memory" {
   plan = Plan(tuned("0,14"), 3, 100)
   start = oscillator.State { x: 0, y: 0 }
   stops = List.filled(most_stops(plan), trace.Stop { state: start, after: 1 })
-  var found = Sweep(plan, 1)
-  found.open.push(Trace {
-    start,
-    end: none,
-    steps: 2,
-    least: 0.0,
-    most: 0.0,
-    is_seen_inside: true,
-    stops,
-  })
+  var found = Sweep(1)
+  found.open.push(Trace { start, end: none, steps: 2, inside: 1, least: 0.0, most: 0.0, stops })
 
   expect found.join(plan) fails TooLong {}
 }

@@ -10,12 +10,11 @@ pub data Trace {
   start: State,
   end: State?,  // None if the orbit then stays out of the window for more than a budget.
   steps: Int,
+  inside: u32,  // How many of its states are in the window.
 
-  // These come from samples, a block of steps apart: the range of the squared radius, and whether
-  // one was in the window.
+  // The range of the squared radius, in samples that are a block of steps apart.
   least: F32,
   most: F32,
-  is_seen_inside: Bool,
 
   stops: List<Stop>,
 }
@@ -46,9 +45,9 @@ fn Trace.append(edit self, next: Trace) {
 
   @end = next.end
   @steps += next.steps
+  @inside += next.inside
   @least = min(@least, next.least)
   @most = max(@most, next.most)
-  @is_seen_inside = @is_seen_inside or next.is_seen_inside
 }
 
 // Joins each trace to the one that starts where it ends.

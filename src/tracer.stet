@@ -69,9 +69,9 @@ type Crew<T, n> {
   y: [T; n],
   least: [F32; n],
   most: [F32; n],
+  inside: [u32; n],  // How many states of the window it has stepped from.
   walkers: List<Walker>,
   busy: u64 = 0,
-  seen_inside: u64 = 0,
   has_marked: u64 = 0,  // Since the last tick.
   now: Int = 0,
 
@@ -81,6 +81,7 @@ type Crew<T, n> {
   rows: [T; block_steps * n],
   hits: [u16; n],
   ends: [Int; n],
+  from_inside: [u16; n],  // A bit for each step of that block that began in the window.
 }
 
 fn idle_crew<T: Word, n>() -> Crew<T, n> {
@@ -90,11 +91,13 @@ fn idle_crew<T: Word, n>() -> Crew<T, n> {
     y: zeros,
     least: [0.0; n],
     most: [0.0; n],
+    inside: [0; n],
     walkers: List.filled(n, Walker {}),
     columns: [zeros[0]; block_steps * n],
     rows: [zeros[0]; block_steps * n],
     hits: [0; n],
     ends: [0; n],
+    from_inside: [0; n],
   }
 }
 
@@ -105,7 +108,7 @@ type Course<T> {
   window: Span<T>,
   columns: Span<T>,
   rows: Span<T>,
-  clear: F32,  // A lane that's beyond this squared radius can't reach the section in a block.
+  clear: F32,  // Beyond this squared radius, a lane can't reach the section or window in a block.
   limit: F32,  // A lane that's within this one at a tick is safe until the next.
 }
 
@@ -122,7 +125,6 @@ inline fn Crew.sample<T: Word, n>(edit self, course: Course<T>) -> u64 {
     @most[k] = if squares[k] > @most[k] { squares[k] } else { @most[k] }
   }
 
-  @seen_inside |= lanes_where<n>(k => course.window.has(@x[k]) & course.window.has(@y[k]))
   @busy & lanes_where<n>(k => squares[k] <= course.clear)
 }
 
@@ -133,9 +135,14 @@ inline fn Crew.coast<T: Word, n>(edit self, rule: Rule) {
 }
 
 inline fn Crew.advance<T: Word, n>(edit self, rule: Rule, course: Course<T>) {
-  (across, up) = (course.columns, course.rows)
-  var x = @x, y = @y, hits = [u16(0); n]
+  (across, up, window) = (course.columns, course.rows, course.window)
+  var x = @x, y = @y, hits = [u16(0); n], inside = [u16(0); n]
   for step in 0..block_steps {
+    for k in 0..n {
+      is_inside = window.has(x[k]) & window.has(y[k])
+      inside[k] = if is_inside { inside[k] +% (u16(1) << step) } else { inside[k] }
+    }
+
     rule.step(edit x, edit y)
     for k in 0..n {
       (@columns[step * n + k], @rows[step * n + k]) = (across.offset_of(x[k]), up.offset_of(y[k]))
@@ -143,7 +150,10 @@ inline fn Crew.advance<T: Word, n>(edit self, rule: Rule, course: Course<T>) {
     }
   }
 
-  (@x, @y, @hits) = (x, y, hits)
+  (@x, @y, @hits, @from_inside) = (x, y, hits, inside)
+
+  // A window has under 2^32 states, so only an idle lane's count can wrap.
+  for k in 0..n { @inside[k] = @inside[k] +% u32(inside[k].count_ones()) }
 }
 
 // Returns the lanes that met a visited state. It takes every lane's first hit, then every lane's
@@ -190,9 +200,8 @@ inline fn Crew.hire<T: Word, n>(edit self, section: Section, edit visited: Marks
   while @busy != u64.max_value() >> (64 - n) and visited.visit_next(section) is some(start) {
     lane = masks.first_set_bit(~@busy)
     @busy |= u64(1) << lane
-    @seen_inside &= ~(u64(1) << lane)
     (@x[lane], @y[lane]) = (T.narrowed(start.x), T.narrowed(start.y))
-    (@least[lane], @most[lane]) = (F32.infinity(), 0.0)
+    (@least[lane], @most[lane], @inside[lane]) = (F32.infinity(), 0.0, 0)
     edit walker = @walkers[lane]
     (walker.start, walker.began, walker.quiet_since) = (start, @now, @now)
   }
@@ -207,9 +216,9 @@ inline fn Crew.retire<T: Word, n>(edit self, lane: masks.Lane64, end: State?, ti
     start: walker.start,
     end,
     steps,
+    inside: @inside[lane],
     least: @least[lane],
     most: @most[lane],
-    is_seen_inside: ((@seen_inside >> lane) & 1) != 0,
     stops: replace(edit walker.stops, []),
   }
 }
@@ -251,7 +260,11 @@ fn Crew.work<T: Word, n, E>(
     each_lane(@run(course, tick, edit visited), lane => {
       at = @ends[lane]
       end = plan.section.state_at(@columns[at].unsigned(), @rows[at].unsigned())
-      finished(@retire(lane, end, @now - block_steps + at / n + 1))
+
+      // The lane ran on to the end of the block.
+      taken = at / n + 1
+      @inside[lane] -= u32((u32(@from_inside[lane]) >> taken).count_ones())
+      finished(@retire(lane, end, @now - block_steps + taken))
     })
 
     if @now == tick {
@@ -265,8 +278,7 @@ fn Crew.shrunk<T: Word, n>(self) -> Crew<T, last_crew> {
   var few = idle_crew<T, last_crew>(), to = 0
   each_lane(@busy, from => {
     (few.x[to], few.y[to], few.walkers[to]) = (@x[from], @y[from], @walkers[from])
-    (few.least[to], few.most[to]) = (@least[from], @most[from])
-    few.seen_inside |= ((@seen_inside >> from) & 1) << to
+    (few.least[to], few.most[to], few.inside[to]) = (@least[from], @most[from], @inside[from])
     few.has_marked |= ((@has_marked >> from) & 1) << to
     few.busy |= u64(1) << to
     to += 1

@@ -21,6 +21,7 @@ fn check_steps(plan: Plan, traces: [Trace]) -> Int {
   for one in traces {
     var pieces = List<Piece>(), state = one.start
     one.add_pieces(edit pieces)
+    inside_before = inside
     for piece in pieces {
       expect piece.start == state and piece.steps > 0
       for _ in 0..piece.steps {
@@ -30,6 +31,7 @@ fn check_steps(plan: Plan, traces: [Trace]) -> Int {
       }
     }
 
+    expect one.inside == inside - inside_before
     expect one.end is none or one.end == state
   }
 
