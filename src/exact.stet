@@ -2,7 +2,7 @@
 // the program shifts, and calls none of the program's code.
 import ./oscillator { Pull, Shift, State, Tuning }
 
-spec fn halved(value: Int, times: Shift) -> Int { value.floor_div(1 << times) }
+pub spec fn halved(value: Int, times: Shift) -> Int { value.floor_div(1 << times) }
 
 pub spec fn pulled(pull: Pull, value: Int) -> Int {
   match pull.trim {

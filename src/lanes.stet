@@ -3,6 +3,7 @@
 // A vector step has no range test. Its callers keep every lane within `safe_radius`, where the true
 // coordinates fit, so the wrapping sums here give exactly what Tuning.step does.
 import masks
+import ./exact
 import ./lens { Lens }
 import ./oscillator { Pull, Shift, State, Tuning }
 
@@ -24,7 +25,13 @@ pub i16 is Word {
   inline fn widened(self) -> i32 { self }
   inline fn plus(self, other: i16) -> i16 { self +% other }
   inline fn minus(self, other: i16) -> i16 { self -% other }
-  inline fn shifted(self, shift: Shift) -> i16 { self >> min(shift, 15) }
+
+  inline fn shifted(self, shift: Shift) -> i16 {
+    claim result == exact.halved(self, shift) by { cases shift }
+
+    self >> min(shift, 15)
+  }
+
   inline fn unsigned(self) -> u32 { u16.wrap(self) }
   inline fn is_below(self, limit: i16) -> Bool { u16.wrap(self) < u16.wrap(limit) }
 }
@@ -35,7 +42,13 @@ pub i32 is Word {
   inline fn widened(self) -> i32 { self }
   inline fn plus(self, other: i32) -> i32 { self +% other }
   inline fn minus(self, other: i32) -> i32 { self -% other }
-  inline fn shifted(self, shift: Shift) -> i32 { self >> shift }
+
+  inline fn shifted(self, shift: Shift) -> i32 {
+    claim result == exact.halved(self, shift)
+
+    self >> shift
+  }
+
   inline fn unsigned(self) -> u32 { u32.wrap(self) }
   inline fn is_below(self, limit: i32) -> Bool { u32.wrap(self) < u32.wrap(limit) }
 }
@@ -72,7 +85,21 @@ fn flat(pull: Pull) -> FlatPull {
   }
 }
 
+spec fn FlatPull.is_for(self, pull: Pull) -> Bool {
+  @shift == pull.shift and match pull.trim {
+    :plain => @sign == 0
+    :plus(finer) => @sign == 1 and @finer == finer
+    :minus(finer) => @sign == -1 and @finer == finer
+  }
+}
+
+pub spec fn Rule.is_for(self, tuning: Tuning) -> Bool {
+  @on_x.is_for(tuning.on_x) and @on_y.is_for(tuning.on_y)
+}
+
 pub fn Rule.new(tuning: Tuning) -> Rule {
+  claim result.is_for(tuning)
+
   Rule { on_x: flat(tuning.on_x), on_y: flat(tuning.on_y) }
 }
 
@@ -102,15 +129,46 @@ inline fn FlatPull.plus_finer<T: Word>(self, sum: T, value: T, sign: Sign) -> T 
   }
 }
 
-// The copies are added one at a time, so that the first addition overlaps the second shift.
-pub inline fn Rule.step<T: Word, n>(self, edit x: [T; n], edit y: [T; n]) {
-  for k in 0..n {
-    x[k] = @on_x.plus_finer(x[k].minus(y[k].shifted(@on_x.shift)), y[k], -@on_x.sign)
+pub inline fn state_of<T: Word>(x: T, y: T) -> State { State { x: x.widened(), y: y.widened() } }
+
+spec fn FlatPull.of<T: Word>(self, value: T) -> Int {
+  claim every pull: Pull {
+    if @is_for(pull) { result == exact.pulled(pull, value.widened()) }
   }
 
-  for k in 0..n {
-    y[k] = @on_y.plus_finer(y[k].plus(x[k].shifted(@on_y.shift)), x[k], @on_y.sign)
+  value.shifted(@shift).widened() + @sign * value.shifted(@finer).widened()
+}
+
+spec fn fits<T: Word>(value: Int) -> Bool { -T.largest() - 1 <= value <= T.largest() }
+
+// The copies are added one at a time, so that the first addition overlaps the second shift.
+inline fn FlatPull.taken_from<T: Word>(self, x: T, y: T) -> T {
+  claim if fits<T>(x.widened() - @of(y)) { result.widened() == x.widened() - @of(y) }
+
+  @plus_finer(x.minus(y.shifted(@shift)), y, -@sign)
+}
+
+inline fn FlatPull.added_to<T: Word>(self, y: T, x: T) -> T {
+  claim if fits<T>(y.widened() + @of(x)) { result.widened() == y.widened() + @of(x) }
+
+  @plus_finer(y.plus(x.shifted(@shift)), x, @sign)
+}
+
+// Each lane takes the plain step if that ends in range, even if a sum wraps on the way.
+pub inline fn Rule.step<T: Word, n>(self, edit x: [T; n], edit y: [T; n]) {
+  claim every tuning: Tuning {
+    every k in 0..n {
+      if @is_for(tuning)
+          and exact.step(tuning, state_of((old x)[k], (old y)[k])) is some(next)
+          and fits<T>(next.x)
+          and fits<T>(next.y) {
+        state_of(x[k], y[k]) == next
+      }
+    }
   }
+
+  for k in 0..n { x[k] = @on_x.taken_from(x[k], y[k]) }
+  for k in 0..n { y[k] = @on_y.added_to(y[k], x[k]) }
 }
 
 // A lens in single precision, which is quicker but not exact.
