@@ -36,16 +36,23 @@ fn fixed_cases() -> List<Case> {
 }
 
 fn drawn_pull(edit rng: Rng) -> Pull {
-  shift = rng.below(1 + rng.below(16))
-  finer = shift + 1 + rng.below(8)
+  shift = rng.below(if rng.below(8) == 0 { 32 } else { 1 + rng.below(16) })
+  finer = min(shift + 1 + rng.below(8), 31)
+  if finer == shift { return Pull { shift } }
   Pull { shift, trim: [oscillator.Trim.plain, :plus(finer), :minus(finer)][rng.below(3)] }
 }
 
 fn drawn_case(edit rng: Rng) -> Case {
+  tuning = Tuning { on_x: drawn_pull(edit rng), on_y: drawn_pull(edit rng) }
+
+  // With a very large shift, each start can cost a survey a whole budget.
+  is_slow = max(tuning.on_x.shift, tuning.on_y.shift) >= 16
   Case {
-    tuning: Tuning { on_x: drawn_pull(edit rng), on_y: drawn_pull(edit rng) },
-    radius: 16 + rng.below(32 << rng.below(7)),
-    budget: [1 << 14, 20_000 + rng.below(200_000), 1_000_000, 3_000_000][rng.below(4)],
+    tuning,
+    radius: 16 + rng.below(if is_slow { 32 } else { 32 << rng.below(7) }),
+    budget: [1 << 14, 20_000 + rng.below(200_000), 1_000_000, 3_000_000][rng.below(
+      if is_slow { 2 } else { 4 }
+    )],
     top: [0, 1, 9, 25, 200][rng.below(5)],
     rings: [1, 2, 3, 4, 8][rng.below(5)],
     may_decline: true,

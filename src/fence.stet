@@ -92,6 +92,8 @@ fn most_added(error: Int, gain: Gain, side: Side) -> i128 {
 
 // That many steps from the state are sure to stay in range.
 pub spec fn Fence.has_room(self, state: State, steps: Int) -> Bool {
+  opaque
+
   energy(gain_of(@tuning.on_x), gain_of(@tuning.on_y), state.x, state.y) + steps * @growth <= @limit
 }
 

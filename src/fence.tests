@@ -10,6 +10,14 @@ test "narrow lanes have room for the corners of a large window, for each tuning 
   }
 }
 
+test "a state with a coordinate at the limit has no room" (tuning: Tuning, other: i16) {
+  fence = Fence(tuning, 32_767)
+  for edge in [i16.min_value(), i16.max_value()] {
+    expect not fence.allows(State { x: edge, y: other }, 1)
+    expect not fence.allows(State { x: other, y: edge }, 1)
+  }
+}
+
 test "a long, thin ellipse has room along its length, and not across" {
   fence = Fence(tuned("0,21"), i32.max_value())
   expect fence.allows(State { x: 2_000_000_000, y: 0 }, 1040)

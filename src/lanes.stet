@@ -1,7 +1,7 @@
 // Steps many states side by side, one in each lane of a vector.
 //
-// A vector step has no range test. Its callers keep every lane within `safe_radius`, where the true
-// coordinates fit, so the wrapping sums here give exactly what Tuning.step does.
+// A vector step has no range test. The tracer keeps every lane within a fence, where the true
+// coordinates fit, and other callers only step the orbits that it has traced.
 import masks
 import ./exact
 import ./lens { Lens }
@@ -63,13 +63,6 @@ pub fn span<T: Word>(low: Int, size: Size) -> Span<T> {
 
 pub inline fn Span.offset_of<T: Word>(self, value: T) -> T { value.minus(@low) }
 pub inline fn Span.has<T: Word>(self, value: T) -> Bool { @offset_of(value).is_below(@size) }
-
-// A state that's no further out than this has coordinates that fit in a T.
-pub fn safe_radius<T: Word>(lens: Lens) -> F64 {
-  largest = 0.999 * F64(T.largest())
-  in_x = (largest - lens.rest.x.abs()) / (1.0 / lens.stretch).hypot(lens.shear * lens.stretch)
-  min(in_x, (largest - lens.rest.y.abs()) / lens.stretch)
-}
 
 type Sign = Int where -1 <= it <= 1
 

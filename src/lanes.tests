@@ -15,17 +15,6 @@ test "a lane takes the plain step, if that fits" (tuning: Tuning, state: State, 
   }
 }
 
-test "a state with a coordinate at the limit is beyond the safe radius" (
-  tuning: Tuning,
-  other: i16,
-) {
-  lens = Lens(tuning)
-  for edge in [i16.min_value(), i16.max_value()] {
-    expect lens.radius_of(State { x: edge, y: other }) > safe_radius<i16>(lens)
-    expect lens.radius_of(State { x: other, y: edge }) > safe_radius<i16>(lens)
-  }
-}
-
 test "a rough lens is within its error" (tuning: Tuning, state: State) {
   lens = Lens(tuning)
   (rough, exact, radius) = (RoughLens(lens), lens.view(state), lens.radius_of(state))

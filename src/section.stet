@@ -157,14 +157,14 @@ pub inline fn Section.state_at(self, column: Int, row: Int) -> State {
   State { x: i32(@left + column), y: i32(@bottom + row) }
 }
 
+pub fn Section.corners(self) -> [State; 4] {
+  (right, top) = (@width - 1, @height() - 1)
+  [@state_at(0, 0), @state_at(right, 0), @state_at(0, top), @state_at(right, top)]
+}
+
 // No state of the section is further out than this.
 pub fn Section.outer_radius(self, lens: Lens) -> F64 {
   var largest = 0.0
-  for column in [0, @width - 1] {
-    for row in [0, @height() - 1] {
-      largest = max(largest, lens.radius_of(@state_at(column, row)))
-    }
-  }
-
+  for corner in @corners() { largest = max(largest, lens.radius_of(corner)) }
   largest
 }

@@ -65,3 +65,7 @@ test "rings that cut orbits into short pieces are given up for a single one" {
   plan = Plan(tuned("10,12"), 1500, 1_000_000)
   expect sweep_ring<i32>(plan, 1, Ring { index: 3, count: 8 }) fails TooRagged {}
 }
+
+test "a sweep declines if an orbit leaves the range" {
+  expect sweep(Plan(tuned("0,31"), 4000, 1_000_000), 1, 1) is none
+}

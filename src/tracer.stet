@@ -3,8 +3,12 @@
 // Each lane starts from an unvisited state, and marks the section's states as it passes them. It
 // stops at one that's marked already. Orbits never merge, so that's where a trace began: this one,
 // or another on the same orbit. The traces thus cover each orbit once, end to end.
+part proofs/tracer
+
 import masks
-import ./lanes { RoughLens, Rule, Span, Word, each_lane }
+import ./exact
+import ./fence { Fence }
+import ./lanes { RoughLens, Rule, Span, Word, each_lane, state_of }
 import ./lens { Lens }
 import ./marks { Marks, Ring }
 import ./orbit { Budget }
@@ -53,7 +57,7 @@ pub inline fn Plan.extent_of(self, orbit: Trace) -> Extent {
 }
 
 // An orbit may come too near the limits of a lane's integers.
-pub type TooFar {}
+pub data TooFar {}
 
 // Times count the steps that all the lanes have taken together.
 type Walker {
@@ -102,14 +106,25 @@ fn idle_crew<T: Word, n>() -> Crew<T, n> {
 }
 
 // What the lanes need of a plan.
-type Course<T> {
+type Course<T: Word> {
   rule: Rule,
   rough: RoughLens,
   window: Span<T>,
   columns: Span<T>,
   rows: Span<T>,
   clear: F32,  // Beyond this squared radius, a lane can't reach the section or window in a block.
-  limit: F32,  // A lane that's within this one at a tick is safe until the next.
+  fence: Fence,
+  unchecked_steps: u32,  // The most that a lane takes between checks against the fence.
+}
+  claim @rule.is_for(@fence.tuning), @fence.largest == T.largest()
+
+// A lane's true state has to fit in it for this many more steps.
+spec fn Crew.has_room<T: Word, n>(self, course: Course<T>, steps: Int) -> Bool {
+  all_have_room(course, @x, @y, steps)
+}
+
+inline fn Course.allows<T: Word>(self, state: State) -> Bool {
+  @fence.allows(state, @unchecked_steps)
 }
 
 inline fn lanes_where<n>(is_set: fn(Int) -> Bool) -> u64 {
@@ -128,32 +143,70 @@ inline fn Crew.sample<T: Word, n>(edit self, course: Course<T>) -> u64 {
   @busy & lanes_where<n>(k => squares[k] <= course.clear)
 }
 
-inline fn Crew.coast<T: Word, n>(edit self, rule: Rule) {
+// Every step of a lane goes through here, and its caller has to prove that the lane can't overflow.
+inline fn Course.step<T: Word, n>(
+  self,
+  rule: Rule,
+  edit x: [T; n],
+  edit y: [T; n],
+  room: ProofOnly<Int>,
+) {
+  proved require rule == @rule, room >= 1, all_have_room(self, x, y, room)
+  claim all_have_room(self, x, y, room - 1)
+  claim every k in 0..n {
+    state_of(x[k], y[k]) == exact.step(@fence.tuning, state_of((old x)[k], (old y)[k]))
+  }
+
+  proof room_for_all_to_step(self, x, y, room)
+  rule.step(edit x, edit y)
+}
+
+inline fn Crew.coast<T: Word, n>(edit self, rule: Rule, course: Course<T>, room: ProofOnly<Int>) {
+  proved require rule == course.rule, room >= block_steps, @has_room(course, room)
+  claim @has_room(course, room - block_steps)
+
   var x = @x, y = @y
-  for _ in 0..block_steps { rule.step(edit x, edit y) }
+  for step in 0..block_steps {
+    invariant all_have_room(course, x, y, room - step)
+
+    course.step(rule, edit x, edit y, proof_only(room - step))
+  }
+
   (@x, @y) = (x, y)
 }
 
-inline fn Crew.advance<T: Word, n>(edit self, rule: Rule, course: Course<T>) {
+inline fn Crew.advance<T: Word, n>(edit self, rule: Rule, course: Course<T>, room: ProofOnly<Int>) {
+  proved require rule == course.rule, room >= block_steps, @has_room(course, room)
+  claim @has_room(course, room - block_steps)
+
   (across, up, window) = (course.columns, course.rows, course.window)
-  var x = @x, y = @y, hits = [u16(0); n], inside = [u16(0); n]
+  var x = @x, y = @y
+
+  // The masks are as wide as the lanes until the end, which saves narrowing each comparison.
+  var hits = [T.narrowed(0); n], inside = [T.narrowed(0); n], bit = T.narrowed(1)
   for step in 0..block_steps {
+    invariant all_have_room(course, x, y, room - step)
+
     for k in 0..n {
-      is_inside = window.has(x[k]) & window.has(y[k])
-      inside[k] = if is_inside { inside[k] +% (u16(1) << step) } else { inside[k] }
+      inside[k] = if window.has(x[k]) & window.has(y[k]) { inside[k].plus(bit) } else { inside[k] }
     }
 
-    rule.step(edit x, edit y)
+    course.step(rule, edit x, edit y, proof_only(room - step))
     for k in 0..n {
       (@columns[step * n + k], @rows[step * n + k]) = (across.offset_of(x[k]), up.offset_of(y[k]))
-      hits[k] = if across.has(x[k]) & up.has(y[k]) { hits[k] +% (u16(1) << step) } else { hits[k] }
+      hits[k] = if across.has(x[k]) & up.has(y[k]) { hits[k].plus(bit) } else { hits[k] }
     }
+
+    bit = bit.plus(bit)
   }
 
-  (@x, @y, @hits, @from_inside) = (x, y, hits, inside)
+  (@x, @y) = (x, y)
+  for k in 0..n {
+    (@hits[k], @from_inside[k]) = (u16.wrap(hits[k].unsigned()), u16.wrap(inside[k].unsigned()))
+  }
 
   // A window has under 2^32 states, so only an idle lane's count can wrap.
-  for k in 0..n { @inside[k] = @inside[k] +% u32(inside[k].count_ones()) }
+  for k in 0..n { @inside[k] = @inside[k] +% u32(@from_inside[k].count_ones()) }
 }
 
 // Returns the lanes that met a visited state. It takes every lane's first hit, then every lane's
@@ -180,15 +233,22 @@ inline fn Crew.mark<T: Word, n>(edit self, edit visited: Marks) -> u64 {
 // Runs blocks until some lanes' traces end, and returns those, or until the next tick. This is
 // where a hunt spends its time, so it calls nothing.
 simd fn Crew.run<T: Word, n>(edit self, course: Course<T>, tick: Int, edit visited: Marks) -> u64 {
+  proved require @has_room(course, steps_left(@now, tick))
+  proved require steps_left(@now, tick) <= course.unchecked_steps
+  claim @has_room(course, steps_left(@now, tick)), @now >= old @now
+
   while @now < tick {
+    invariant @has_room(course, steps_left(@now, tick)), @now >= old @now
+
     near = @sample(course)
+    room: ProofOnly<Int> = proof_only(steps_left(@now, tick))
     @now += block_steps
     if n == last_crew and near == 0 {
-      course.rule.specialized(known => @coast(known))
+      course.rule.specialized(known => @coast(known, course, room))
       continue
     }
 
-    course.rule.specialized(known => @advance(known, course))
+    course.rule.specialized(known => @advance(known, course, room))
     ended = @mark(edit visited)
     if ended != 0 { return ended }
   }
@@ -196,8 +256,21 @@ simd fn Crew.run<T: Word, n>(edit self, course: Course<T>, tick: Int, edit visit
   0
 }
 
-inline fn Crew.hire<T: Word, n>(edit self, section: Section, edit visited: Marks) {
+inline fn Crew.hire<T: Word, n>(
+  edit self,
+  section: Section,
+  course: Course<T>,
+  edit visited: Marks,
+  room: ProofOnly<Int>,
+) {
+  proved require room <= course.unchecked_steps, @has_room(course, room)
+  claim @has_room(course, room)
+
   while @busy != u64.max_value() >> (64 - n) and visited.visit_next(section) is some(start) {
+    invariant @has_room(course, room)
+
+    if not course.allows(start) { fail TooFar {} }
+    proof fence.room_for_fewer(course.fence, start, course.unchecked_steps, room)
     lane = masks.first_set_bit(~@busy)
     @busy |= u64(1) << lane
     (@x[lane], @y[lane]) = (T.narrowed(start.x), T.narrowed(start.y))
@@ -224,15 +297,13 @@ inline fn Crew.retire<T: Word, n>(edit self, lane: masks.Lane64, end: State?, ti
 }
 
 // Records stops, further apart as a trace grows, and gives up on a lane that's been away too long.
-fn Crew.tick<T: Word, n, E>(edit self, plan: Plan, limit: F32, finished: fn(take Trace) fails E) {
+fn Crew.tick<T: Word, n, E>(edit self, plan: Plan, finished: fn(take Trace) fails E) {
   each_lane(replace(edit @has_marked, 0), lane => { @walkers[lane].quiet_since = @now })
   each_lane(@busy, lane => {
-    if @most[lane] > limit { fail TooFar {} }
-
     edit walker = @walkers[lane]
     steps = @now - walker.began
     if steps - (walker.stops.last()?.after else 0) >= min(steps / 16, plan.longest_piece()) {
-      state = State { x: @x[lane].widened(), y: @y[lane].widened() }
+      state = state_of(@x[lane], @y[lane])
       walker.stops.push(Stop { state, after: steps })
     }
 
@@ -244,6 +315,21 @@ fn Crew.tick<T: Word, n, E>(edit self, plan: Plan, limit: F32, finished: fn(take
   })
 }
 
+// An idle lane goes on stepping too, so it's sent back to the origin when it runs out of room.
+fn Crew.make_room<T: Word, n>(edit self, course: Course<T>) {
+  claim if succeeds { @has_room(course, course.unchecked_steps) }
+
+  for k in 0..n {
+    invariant every done in 0..k {
+      course.fence.has_room(state_of(@x[done], @y[done]), course.unchecked_steps)
+    }
+
+    if course.allows(state_of(@x[k], @y[k])) { continue }
+    if ((@busy >> k) & 1) != 0 or not course.allows(State { x: 0, y: 0 }) { fail TooFar {} }
+    (@x[k], @y[k]) = (T.narrowed(0), T.narrowed(0))
+  }
+}
+
 // Works until there are no more starts, and no more than `enough` lanes are busy.
 fn Crew.work<T: Word, n, E>(
   edit self,
@@ -253,9 +339,15 @@ fn Crew.work<T: Word, n, E>(
   edit visited: Marks,
   finished: fn(take Trace) fails E,
 ) {
+  require course.unchecked_steps == plan.tick + block_steps, @now >= 0
+
   var tick = @now - @now % plan.tick + plan.tick
+  @make_room(course)
+  proof less_room(course, @x, @y, course.unchecked_steps, steps_left(@now, tick))
   loop {
-    @hire(plan.section, edit visited)
+    invariant tick - @now <= plan.tick, @has_room(course, steps_left(@now, tick))
+
+    @hire(plan.section, course, edit visited, proof_only(steps_left(@now, tick)))
     if @busy.count_ones() <= enough { return }
     each_lane(@run(course, tick, edit visited), lane => {
       at = @ends[lane]
@@ -268,7 +360,8 @@ fn Crew.work<T: Word, n, E>(
     })
 
     if @now == tick {
-      @tick(plan, course.limit, finished)
+      @tick(plan, finished)
+      @make_room(course)
       tick += plan.tick
     }
   }
@@ -290,12 +383,12 @@ fn Crew.shrunk<T: Word, n>(self) -> Crew<T, last_crew> {
 
 // Passes on each trace as it ends.
 pub fn trace_ring<T: Word, E>(plan: Plan, ring: Ring, finished: fn(take Trace) fails E) {
-  // A lane has to stay in range between samples and ticks, and for a lag either way.
-  unseen_steps = plan.tick + block_steps + plan.section.lag
-  limit = lanes.safe_radius<T>(plan.lens) - F64(unseen_steps) * plan.lens.drift
-  outer = plan.section.outer_radius(plan.lens)
-  if outer >= limit { fail TooFar {} }
+  (fence, unchecked_steps) = (Fence(plan.tuning, T.largest()), u32(plan.tick + block_steps))
+  if not plan.section.corners().all(corner => fence.allows(corner, unchecked_steps)) {
+    fail TooFar {}
+  }
 
+  outer = plan.section.outer_radius(plan.lens)
   clear = outer + F64(block_steps) * plan.lens.drift + 2.0 * lanes.rough_error(plan.lens, outer)
   course = Course<T> {
     rule: Rule(plan.tuning),
@@ -304,7 +397,8 @@ pub fn trace_ring<T: Word, E>(plan: Plan, ring: Ring, finished: fn(take Trace) f
     columns: lanes.span(plan.section.left, plan.section.width),
     rows: lanes.span(plan.section.bottom, plan.section.height()),
     clear: F32(clear * clear),
-    limit: F32(limit * limit),
+    fence,
+    unchecked_steps,
   }
 
   var visited = Marks(plan.section, plan.lens, ring), crew = idle_crew<T, full_crew>()

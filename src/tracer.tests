@@ -54,5 +54,10 @@ test "a lane gives up on an orbit that stays away" {
 
 test "lanes that could overflow are refused" {
   expect traces_of(Plan(tuned("1,2"), 30_000, 1_000_000), 1, true) fails TooFar {}
-  expect traces_of(Plan(tuned("0,31"), 3, 1_000_000), 1, false) fails TooFar {}
+  expect traces_of(Plan(tuned("0,31"), 4000, 1_000_000), 1, false) fails TooFar {}
+}
+
+test "a runaway that stays in range for its whole budget is traced" {
+  plan = Plan(tuned("0,31"), 3, 1_000_000)
+  expect check_steps(plan, traces_of(plan, 1, false)) == 7 * 7
 }

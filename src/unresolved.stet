@@ -9,7 +9,7 @@ import ./lanes { Word }
 import ./oscillator { State, Tuning }
 import ./survey { Tally, UnresolvedOrbit }
 import ./trace { Piece, Trace }
-import ./tracer { Plan }
+import ./tracer { Plan, TooFar }
 import ./window { Radius }
 
 // Times count steps from the start of the first piece.
@@ -133,11 +133,12 @@ fn Timeline.steps_walked(edit self, from: Int, to: Int, budget: Int) -> Int {
   steps
 }
 
-// A chain's first states in the window can come before its first mark.
-fn lead_in(plan: Plan, start: State) -> Piece {
+// A chain's first states in the window can come before its first mark. No fence has covered them.
+fn lead_in<T: Word>(plan: Plan, start: State) -> Piece {
   var state = start
   for _ in 0..plan.section.lag {
-    state = plan.tuning.step_back(state) else panic("the tracer leaves room for a lag")
+    state = plan.tuning.step_back(state) else fail TooFar {}
+    if max(Int(state.x).abs(), Int(state.y).abs()) > T.largest() { fail TooFar {} }
   }
 
   Piece { start: state, steps: plan.section.lag }
@@ -179,7 +180,7 @@ fn tally_of(plan: Plan, whole: Trace, pieces: [Piece], counts: [Count]) -> Tally
 pub fn tally<T: Word>(plan: Plan, orbits: [Trace]) -> Tally {
   var pieces = List<Piece>(), bounds: List<Int> = [0]
   for whole in orbits {
-    if not whole.is_closed() { pieces.push(lead_in(plan, whole.start)) }
+    if not whole.is_closed() { pieces.push(lead_in<T>(plan, whole.start)) }
     whole.add_pieces(edit pieces)
     bounds.push(pieces.size)
   }
