@@ -75,3 +75,13 @@ test "the code that moves the pen has no products, quotients or floats" {
     }
   }
 }
+
+const proof_source: [u8] = embed "proofs/pen.stet"
+
+test "the pen's proofs, which do multiply, have no code that could move it" {
+  for line in proof_source.utf8_lossy().lines() {
+    if line.contains("fn ") {
+      expect line.starts_with("spec fn ") or line.starts_with("proof fn ")
+    }
+  }
+}
