@@ -42,8 +42,6 @@ proof fn never_merge(tuning: Tuning, one: State, other: State, steps: Int) {
   if steps > 0
       and after(tuning, one, steps - 1) is some(a)
       and after(tuning, other, steps - 1) is some(b) {
-    prove tuning.step(a) == exact.step(tuning, a) and tuning.step(b) == exact.step(tuning, b)
-    oscillator.orbits_never_merge(tuning, a, b)
     never_merge(tuning, one, other, steps - 1)
   }
 }
@@ -98,7 +96,6 @@ pub proof fn orbit_is_mutual(tuning: Tuning, start: State, budget: Int, later: S
   } by {
     share_a_period(tuning, start, budget, n, later)
     steps_add_up(tuning, start, n, later, period - n)
-    goes_round(tuning, later, budget, period - n, start)
   }
 }
 

@@ -81,7 +81,6 @@ fn limit_for(gain: Gain, other: Gain, side: Side) -> i128 {
 
   roundness = i128(4 * unit) * unit - i128(gain) * other
   scale = i128(gain) * side * side
-  prove scale >= 0
   prove 4 * unit * (roundness / (4 * unit)) * scale <= roundness * scale
   roundness / (4 * unit) * scale
 }
@@ -117,6 +116,8 @@ pub proof fn room_for_a_step(fence: Fence, state: State, steps: Int) {
   x = state.x - exact.pulled(on_x, state.y)
   y = state.y + exact.pulled(on_y, x)
   prove steps * fence.growth >= fence.growth
+
+  // The second half is the first with the coordinates swapped.
   rounding_is_bounded(on_x, state.y)
   half_step(a, b, state.x, state.y, x, error_of(on_x), fence.x_side, fence.y_side, fence.limit)
   prove energy(a, b, x, -state.y) == energy(b, a, state.y, -x)

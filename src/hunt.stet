@@ -78,8 +78,6 @@ pub fn survey_one(tuning: Tuning, radius: Radius, budget: Budget, top: Size) -> 
   lens = Lens(tuning)
   var ranking = Ranking(top)
   tally = survey.survey(tuning, radius, budget, (closed, trail) => {
-    invariant every kept in ranking.best { kept.orbit.is_true(budget) }
-
     ranking.offer(Ornament { orbit: closed, score: lace.score(lens, trail) })
   })
 
@@ -114,9 +112,7 @@ fn combined(found: [Findings], top: Size) -> Findings {
   }
 
   var tally = Tally {}, placed = List<(Int, Ornament)>()
-  for index, one in found {
-    invariant tally.closed_starts + tally.unresolved_starts
-      == found[..index].sum(each => each.tally.closed_starts + each.tally.unresolved_starts)
+  for one in found {
     invariant every budget: Int {
       if (every each in found { each.is_true(budget) }) {
         tally.has_true_examples(budget) and every pair in placed { pair.1.orbit.is_true(budget) }
@@ -124,15 +120,7 @@ fn combined(found: [Findings], top: Size) -> Findings {
     }
 
     tally.add(one.tally)
-    for place, ornament in one.best {
-      invariant every budget: Int {
-        if (every each in found { each.is_true(budget) }) {
-          every pair in placed { pair.1.orbit.is_true(budget) }
-        }
-      }
-
-      placed.push((place, ornament))
-    }
+    for place, ornament in one.best { placed.push((place, ornament)) }
   }
 
   placed.sort_by(((place, ornament)) => (place, -ornament.score))

@@ -27,7 +27,7 @@ pub i16 is Word {
   inline fn minus(self, other: i16) -> i16 { self -% other }
 
   inline fn shifted(self, shift: Shift) -> i16 {
-    claim result == exact.halved(self, shift) by { cases shift }
+    claim result == exact.halved(self, shift)
 
     self >> min(shift, 15)
   }

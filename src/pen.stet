@@ -62,13 +62,10 @@ fn Bob.new(pendulum: Pendulum) -> Bob {
 
   var state = State { x: i32(pendulum.size << size_shift), y: 0 }
   var degree = Gear { income: steps_per_swing, cost: 360 }
-  proof start_is_small(state)
   for done in 0..pendulum.phase {
-    invariant degree.income == steps_per_swing, degree.cost == 360, 0 <= degree.saved < 360
     invariant is_phased(state, degree, done)
 
     degree.tick(() => {
-      invariant degree.income == steps_per_swing, degree.cost == 360
       invariant is_phased(state, degree, done + 1)
 
       state = stepped(state)
@@ -84,7 +81,6 @@ fn Bob.tick(edit self) {
 
   var state = @state
   @gear.tick(() => {
-    invariant @gear.income == (old self).gear.income, @gear.cost == (old self).gear.cost
     invariant if can_tick(old self) { is_mid_tick(old self, state, @gear) }
 
     state = stepped(state)
@@ -133,9 +129,8 @@ pub fn Figure.run(self, move_to: fn(Position)) {
   var bobs = @pendulums.map(one => Bob(one))
   var drag = @half_life.map(turns => Gear { income: damping_thousandths, cost: turns.units })
   for turn in 0..@turns {
-    invariant is_swinging(self, bobs, drag, ticks_at(turn, 0))
-
     for tick in 0..ticks_per_turn {
+      // Each bob's energy is bounded by the time so far, and by the time since the last damping.
       invariant is_swinging(self, bobs, drag, ticks_at(turn, tick))
 
       proof all_can_tick(self, bobs, drag, ticks_at(turn, tick))
@@ -168,15 +163,6 @@ fn damp_all(edit bobs: [Bob], edit drag: Gear) {
   claim drag.income == old drag.income, drag.cost == old drag.cost
 
   drag.tick(() => {
-    invariant drag.income == old drag.income, drag.cost == old drag.cost
-    invariant if (old drag).saved >= 0 { drag.saved + drag.cost >= 0 }
-    invariant is_dragged(
-      old bobs,
-      bobs,
-      (old drag).saved + drag.income - drag.saved - drag.cost,
-      drag.cost,
-    )
-
     spec undamped = bobs
     for edit bob in bobs { bob.damp() }
     prove every i, bob in undamped {

@@ -123,10 +123,10 @@ fn walk(
   trail.clear()
   var steps = 0, new_starts = 0
   fate = orbit.follow(tuning, start, budget, state => {
+    // The bitmap has gained just the states so far, and this one isn't among them.
     invariant has_walked(tuning, start, steps, new_starts, before, visited)
 
     spec unmarked = visited
-    prove orbit.after(tuning, start, steps) == state
     proof cycles.nothing_repeats_early(tuning, start, steps, state)
     match visited.visit(state) {
       :first => new_starts += 1
@@ -163,9 +163,9 @@ pub fn survey<E>(
 
   var visited = Window(radius), trail = List<State>(), tally = Tally {}
   loop {
+    // The tally is right for the visited starts, and no closed orbit is partly visited.
     invariant visited.radius == radius and has_whole_orbits(visited, tuning, budget)
-    invariant tally.has_true_examples(budget)
-    invariant has_totals_so_far(tally, visited, tuning, budget)
+    invariant has_totals_so_far(tally, visited, tuning, budget), tally.has_true_examples(budget)
     invariant is_longest(tally.longest_period(), tuning, budget, s => visited.has_visited(s))
     invariant is_first_unresolved(
       tally.first_unresolved,

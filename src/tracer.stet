@@ -166,11 +166,7 @@ inline fn Crew.coast<T: Word, n>(edit self, rule: Rule, course: Course<T>, room:
   claim @has_room(course, room - block_steps)
 
   var x = @x, y = @y
-  for step in 0..block_steps {
-    invariant all_have_room(course, x, y, room - step)
-
-    course.step(rule, edit x, edit y, proof_only(room - step))
-  }
+  for step in 0..block_steps { course.step(rule, edit x, edit y, proof_only(room - step)) }
 
   (@x, @y) = (x, y)
 }
@@ -185,8 +181,6 @@ inline fn Crew.advance<T: Word, n>(edit self, rule: Rule, course: Course<T>, roo
   // The masks are as wide as the lanes until the end, which saves narrowing each comparison.
   var hits = [T.narrowed(0); n], inside = [T.narrowed(0); n], bit = T.narrowed(1)
   for step in 0..block_steps {
-    invariant all_have_room(course, x, y, room - step)
-
     for k in 0..n {
       inside[k] = if window.has(x[k]) & window.has(y[k]) { inside[k].plus(bit) } else { inside[k] }
     }

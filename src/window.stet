@@ -29,6 +29,7 @@ pub spec fn starts(radius: Radius) -> [State] {
   range_list(0, area(radius)).map(index => state_at(radius, index))
 }
 
+// These two say that `starts` has no other states, misses none and repeats none.
 pub proof fn start_is_inside(radius: Radius, index: Int) {
   require 0 <= index < area(radius)
   claim starts(radius).size == area(radius)

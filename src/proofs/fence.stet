@@ -30,23 +30,18 @@ spec fn is_sound(fence: Fence) -> Bool {
 proof fn rounding_is_bounded(pull: Pull, value: Int) {
   claim (gain_of(pull) * value - unit * exact.pulled(pull, value)).abs() <= error_of(pull) * unit
 
+  // Each copy rounds down by less than 1.
   copy_is_close(value, pull.shift)
   if pull.trim is :plus(finer) | :minus(finer) { copy_is_close(value, finer) }
 }
 
 proof fn copy_is_close(value: Int, shift: oscillator.Shift) {
-  claim 0
-      <= (unit >> shift) * value - unit * value.floor_div(1 << shift)
-      <= Int(shift > 0) * unit by {
-    cases shift
-  }
+  claim 0 <= (unit >> shift) * value - unit * value.floor_div(1 << shift) <= Int(shift > 0) * unit
 }
 
 proof fn square_is_positive(factor: Int, value: Int) {
   require factor >= 0
   claim factor * value * value >= 0
-
-  prove value * value >= 0
 }
 
 proof fn square_is_within(factor: Int, value: Int, side: Int) {
@@ -62,12 +57,12 @@ proof fn is_in_ellipse(p: Gain, q: Gain, v: Int, w: Int, v_side: Side, w_side: S
   claim (2 * unit * v - p * w).abs() <= 2 * unit * v_side
 
   (lean, roundness) = (2 * unit * v - p * w, 4 * unit * unit - p * q)
-  prove 0 < roundness <= 4 * unit * unit
+
+  // The energy is a sum of two squares, so neither is over the limit.
   prove 4 * unit * energy(p, q, v, w) == q * lean * lean + p * roundness * w * w
   square_is_positive(q, lean)
   square_is_positive(p * roundness, w)
   square_is_within(p * roundness, w, w_side)
-  prove q * roundness * v_side * v_side <= q * (2 * unit * v_side) * (2 * unit * v_side)
   square_is_within(q, lean, 2 * unit * v_side)
 }
 
@@ -95,6 +90,8 @@ proof fn half_step(
 
   rounding = unit * (moved - v) + p * w
   is_in_ellipse(p, q, v, w, v_side, w_side, limit)
+
+  // Only the rounding changes the energy.
   prove energy(p, q, moved, -w) - energy(p, q, v, w) == q * rounding * (moved + v)
   product_is_within(rounding, moved + v, error * unit, 2 * v_side + error, q)
 }

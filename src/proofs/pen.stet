@@ -15,10 +15,6 @@ spec fn can_step(state: State) -> Bool { energy(state) + step_growth <= most_ene
 proof fn is_in_range(v: Int, w: Int) {
   require form(v, w) <= most_energy()
   claim v.abs() <= (1 << 31) - (1 << 19), w.abs() <= (1 << 31) - (1 << 19)
-
-  prove (v - w) * (v - w) >= 0
-  prove v * v >= 0 and w * w >= 0
-  prove 16_383 * v * v <= most_energy() and 16_383 * w * w <= most_energy()
 }
 
 proof fn half_adds_little(v: Int, w: Int, moved: Int) {
@@ -28,8 +24,6 @@ proof fn half_adds_little(v: Int, w: Int, moved: Int) {
   rounding = 16_384 * (moved - v) + w
   is_in_range(v, w)
   prove form(moved, -w) - form(v, w) == rounding * (moved + v)
-  prove (moved + v).abs() <= 1 << 32
-  prove rounding * (moved + v) <= 1 << 46
 }
 
 proof fn step_adds_little(state: State) {
@@ -41,9 +35,7 @@ proof fn step_adds_little(state: State) {
     x = state.x - (Int(state.y) >> 14)
     y = state.y + x.floor_div(16_384)
     half_adds_little(state.x, state.y, x)
-    prove form(x, -state.y) == form(state.y, -x)
     half_adds_little(state.y, -x, y)
-    prove form(y, x) == form(x, y)
     is_in_range(x, y)
   }
 }
@@ -65,10 +57,6 @@ proof fn damping_takes_energy(state: State) {
   (p, q) = (2 * x - dx, 2 * y - dy)
   prove 2 * (form(x, y) - form(x - dx, y - dy)) == 32_768 * (dx * p + dy * q) - dx * q - dy * p
   cross_is_small(dx, p, dy, q)
-  share_is_taken(x, dx)
-  share_is_taken(y, dy)
-  prove (x + y) * (x + y) >= 0
-  prove form(x, y) <= 16_385 * (x * x + y * y)
 }
 
 // Each coordinate loses d, and p is the sum of its old and new values.
@@ -77,21 +65,9 @@ spec fn is_loss(d: Int, p: Int) -> Bool { 32_767 * d <= p <= 32_767 * d + 32_766
 proof fn cross_is_small(d: Int, p: Int, e: Int, q: Int) {
   require is_loss(d, p), is_loss(e, q)
   claim d * q + e * p <= d * p + e * q, d * p >= 0, e * q >= 0
-
-  prove (d - e) * (p - q) >= 0 by { cases d < e }
-}
-
-proof fn share_is_taken(v: Int, d: Int) {
-  require d == v.floor_div(16_384), v.abs() <= 1 << 31
-  claim 16_384 * d * (2 * v - d) >= 1999 * v * v / 1000 - (1 << 47)
 }
 
 spec fn start_energy() -> Int { 16_384 * (100 << 23) * (100 << 23) }
-
-proof fn start_is_small(state: State) {
-  require 0 <= state.x <= 100 << 23, state.y == 0
-  claim energy(state) <= start_energy()
-}
 
 spec fn is_phased(state: State, degree: Gear, degrees: Int) -> Bool {
   360 * (energy(state) - start_energy()) <= step_growth * (degrees * steps_per_swing - degree.saved)
@@ -185,9 +161,6 @@ proof fn all_can_tick(figure: Figure, bobs: [Bob], drag: Gear?, ticks: Int) {
     if figure.is_in_reach() { can_tick(bob) }
   } by {
     prove bob.gear.income * ticks <= bob.gear.income * figure.turns * ticks_per_turn
-    if drag is some(gear) {
-      prove bob.gear.income * gear.saved <= bob.gear.income * gear.cost
-    }
   }
 }
 
@@ -228,9 +201,6 @@ proof fn still_swinging(
       if energy(after[i].state) > wide_energy() {
         loss_outruns_growth(before[i].gear.income, gear.cost, spent, lost)
       }
-
-      prove before[i].gear.income * gear.saved >= 0
-      prove is_reined(after[i], gear)
     }
   }
 }
@@ -245,7 +215,6 @@ proof fn loss_outruns_growth(income: Int, cost: Int, spent: Int, lost: Int) {
   claim step_growth * income * spent <= damping_thousandths * step_cost * lost
 
   prove income * least_loss * spent <= income * cost * lost
-  prove income * cost * lost <= 4000 * 1_000_000 * lost
 }
 
 spec fn is_brief(pendulum: Pendulum, turns: Int) -> Bool {

@@ -84,8 +84,6 @@ proof fn one_more_state(
       s => now.has_visited(s),
       s => last.has_visited(s),
     )
-  } else {
-    count_same(all, s => now.has_visited(s), s => last.has_visited(s))
   }
 }
 
@@ -93,11 +91,6 @@ proof fn starts_differ(radius: Radius, state: State) {
   require is_inside(radius, state)
   claim 0 <= window.index_of(radius, state) < starts(radius).size
   claim every i, s in starts(radius) { (s == state) == (i == window.index_of(radius, state)) }
-
-  window.inside_is_start(radius, state)
-  prove every i in 0..starts(radius).size { window.index_of(radius, starts(radius)[i]) == i } by {
-    window.start_is_inside(radius, i)
-  }
 }
 
 // A closed orbit is visited completely or not at all.
@@ -166,10 +159,7 @@ proof fn walk_settles_start(
     cycles.fate_gives_period(fate, tuning, start, budget)
   } else if orbit.after(tuning, start, walked.steps) is some(met) {
     cycles.share_a_period(tuning, start, budget, walked.steps, met)
-    if period_of(tuning, start, budget) > 0 {
-      prove is_on_orbit(tuning, start, budget, met)
-      cycles.orbit_is_mutual(tuning, start, budget, met)
-    }
+    if period_of(tuning, start, budget) > 0 { cycles.orbit_is_mutual(tuning, start, budget, met) }
   }
 
   prove every a: State {
@@ -179,7 +169,6 @@ proof fn walk_settles_start(
       }
     }
   } by {
-    passed_shares_period(tuning, start, budget, walked.steps, a)
     cycles.orbit_carries_on(tuning, start, budget, a, b)
   }
 }

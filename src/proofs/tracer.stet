@@ -22,7 +22,5 @@ proof fn room_for_all_to_step<T: Word, n>(course: Course<T>, x: [T; n], y: [T; n
 
 proof fn less_room<T: Word, n>(course: Course<T>, x: [T; n], y: [T; n], steps: Int, fewer: Int) {
   require fewer <= steps, all_have_room(course, x, y, steps)
-  claim every k in 0..n { course.fence.has_room(state_of(x[k], y[k]), fewer) } by {
-    fence.room_for_fewer(course.fence, state_of(x[k], y[k]), steps, fewer)
-  }
+  claim every k in 0..n { course.fence.has_room(state_of(x[k], y[k]), fewer) }
 }
