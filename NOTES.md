@@ -17,6 +17,7 @@
 5. Only shifts and additions move the pen, and damping never widens a swing.
 6. A hunt of a million starting points and a few hundred million steps takes seconds.
 7. A sweep reports exactly what the plain survey would, on any number of cores.
+8. No coordinate ever wraps, in a vector lane or a pendulum.
 
 ## Other rules
 - Shifts round down, so an orbit's centre is usually off the origin, and far off for a large shift.
@@ -30,6 +31,8 @@
 - A hunt's steps are the plain survey's: each closed orbit once, and a walk from each unresolved start
   that's still unvisited, in row order, until the budget ends or it meets a visited start. A sweep
   takes somewhat more, and doesn't count them.
+- Each start whose period or reason a sweep shows is stepped once more by itself, so a very large
+  budget can add that many steps to the wait.
 - A tuning that's given twice is searched once.
 - Every tuning's best ornament is listed before any tuning's second best, so scores can rise down the
   list. A tuning shows one ornament for each period, since many have mirror images.
