@@ -174,7 +174,12 @@ pub fn hunt(tunings: [Tuning], radius: Radius, budget: Budget, top: Size) -> Fin
 
 pub fn Findings.summary(self, budget: ProofOnly<Int>) -> Text {
   proved require @is_true(budget)
-  claim result.contains("\nstarting points    {@tally.starts().with_commas()}\n")
+  claim every count: Int {
+    if @has_starts(count) {
+      result.contains("\nstarting points    {count.with_commas()}\n")
+    }
+  }
+
   claim result.contains("\nlongest period     {(@tally.longest?.period else 0).with_commas()}\n")
   claim if @tally.first_unresolved is some(first) {
     result.ends_with("such as orbit {first.start} -s {first.tuning} ({first.fate})")

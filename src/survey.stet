@@ -18,12 +18,7 @@ pub data Tally {
   first_unresolved: UnresolvedOrbit? = none,
 }
 
-pub fn Tally.starts(self) -> Int {
-  claim result == @closed_starts + @unresolved_starts
-
-  @closed_starts + @unresolved_starts
-}
-
+pub fn Tally.starts(self) -> Int { @closed_starts + @unresolved_starts }
 pub fn Tally.longest_period(self) -> Int { @longest?.period else 0 }
 
 pub inline fn Tally.keep_if_longest(edit self, closed: ClosedOrbit) {
