@@ -17,7 +17,8 @@ EXPECTED = {
 
 for arguments, expected in EXPECTED.items():
     command = [os.environ["PROGRAM"], "hunt", "-n", "25", "-o", "gallery.png", *arguments.split()]
-    report = subprocess.run(command, check=True, capture_output=True, timeout=60).stdout
+    # Each takes under a second, but over a minute in a development build beside the other scripts.
+    report = subprocess.run(command, check=True, capture_output=True, timeout=240).stdout
     with open("gallery.png", "rb") as gallery:
         digest = hashlib.sha256(report + gallery.read()).hexdigest()
     assert digest.startswith(expected), f"hunt {arguments}\n{report.decode()}"
