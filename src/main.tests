@@ -79,17 +79,25 @@ test "hunt adds up its tunings, and counts a repeated one once" with scenarios {
   })
 }
 
+// Runs the command at the end of each of a hunt's captions.
+fn check_captions(options: Str, count: Size) {
+  printed = drawn("hunt {options} -n {count} --size 8")
+  captions = printed.lines().filter(line => line.contains(". score "))
+  expect captions.size == count
+  for caption in captions {
+    (facts, some(command)) = caption.cut_text(": ") else panic("a caption has a command")
+    (period, some(picture)) = drawn("{command} --size 8").cut('\n') else panic("it has a picture")
+    expect facts.ends_with(", {period}") and printed.contains("{caption}\n{picture}")
+  }
+}
+
 test "each caption of a hunt ends with a command that finds the same period" with scenarios {
-  with_tool(() => {
-    printed = drawn("hunt -s 0+2,1-5 -s 0-4,0+4 -r 6 -n 3 --size 8")
-    captions = printed.lines().filter(line => line.contains(". score "))
-    expect captions.size == 3
-    for caption in captions {
-      (facts, some(command)) = caption.cut_text(": ") else panic("a caption has a command")
-      (period, some(picture)) = drawn("{command} --size 8").cut('\n') else panic("it has a picture")
-      expect facts.ends_with(", {period}") and printed.contains("{caption}\n{picture}")
-    }
-  })
+  with_tool(() => check_captions("-s 0+2,1-5 -s 0-4,0+4 -r 6", 3))
+}
+
+test "a caption's command draws an ornament that's longer than the default budget" with scenarios {
+  // The best two have periods of 1,048,580 and 524,296.
+  with_tool(() => check_captions("-s 0,19 -r 1 -b 2000000", 2))
 }
 
 test "hunt saves a gallery, unless there is nothing to show" with scenarios {
