@@ -4,7 +4,7 @@ import ./braille
 import ./canvas { Canvas }
 import ./hunt
 import ./invent
-import ./orbit { Budget }
+import ./orbit { Budget, default_budget }
 import ./oscillator { State, Tuning }
 import ./palette
 import ./pen { Figure, HalfLife, Turns }
@@ -21,7 +21,6 @@ type Command =
   | orbit(x: i32, y: i32, OrbitOptions)  // find the period of one starting point, and draw it
   | step(x: i32, y: i32, StepOptions)    // print the states that follow a starting point
 
-const default_budget = 1_000_000
 const default_dots = 128
 const default_pixels = 1200
 

@@ -4,6 +4,9 @@ import ./oscillator { State, Tuning }
 
 pub type Budget = Int where it >= 1
 
+// What a command allows an orbit if it isn't given a budget.
+pub const default_budget = 1_000_000
+
 pub type Fate =
   | closed(period: Int)
   | over_budget(steps: Int)  // It hasn't returned after this many steps.

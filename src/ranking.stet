@@ -1,4 +1,5 @@
 // Keeps one tuning's best ornaments.
+import ./orbit { Budget, default_budget }
 import ./survey { ClosedOrbit }
 
 pub data Ornament { orbit: ClosedOrbit, score: Int }
@@ -42,10 +43,18 @@ pub fn Ranking.offer(edit self, ornament: Ornament) {
   @best.truncate(@top)
 }
 
+// The text ends with the period, and an `orbit` command whose budget is enough to find it.
+spec fn ends_with_command(text: Str, closed: ClosedOrbit) -> Bool {
+  ending = ", period {closed.period}: orbit {closed.start} -s {closed.tuning}"
+  (text.ends_with(ending) and closed.is_true(default_budget)) or any budget: Budget {
+    text.ends_with("{ending} -b {budget}") and closed.is_true(budget)
+  }
+}
+
 // Ends with the command that draws the ornament by itself.
 pub fn Ornament.caption(self, rank: Int) -> Text {
   proved require @orbit.is_true(@orbit.period)
-  claim result.ends_with(", period {@orbit.period}: orbit {@orbit.start} -s {@orbit.tuning}")
+  claim ends_with_command(result, @orbit)
 
   "{rank}. score {@score}, period {@orbit.period}: orbit {@orbit.start} -s {@orbit.tuning}"
 }
