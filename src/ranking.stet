@@ -56,5 +56,6 @@ pub fn Ornament.caption(self, rank: Int) -> Text {
   proved require @orbit.is_true(@orbit.period)
   claim ends_with_command(result, @orbit)
 
-  "{rank}. score {@score}, period {@orbit.period}: orbit {@orbit.start} -s {@orbit.tuning}"
+  text = "{rank}. score {@score}, period {@orbit.period}: orbit {@orbit.start} -s {@orbit.tuning}"
+  if @orbit.period <= default_budget { text } else { "{text} -b {@orbit.period}" }
 }

@@ -4,15 +4,15 @@ import hashlib
 import os
 import subprocess
 
-# The start of the SHA-256 of the report followed by the gallery. They were taken from the program
-# as it was when every hunt was a plain survey.
+# The start of the SHA-256 of the report followed by the gallery. They're those of the program
+# when every hunt is a plain survey.
 EXPECTED = {
     "-r 1024": "516ba7c266612bfa",  # The whole catalog, with some starts unresolved.
     "-s 0-3,1-4 -r 8192": "ea437c3a6e21ad34",
     "-s 0,17 -r 512": "3077ca1e996b8719",  # Slow orbits, with many tied scores.
     "-s 0+1,2 -r 11000": "7305873f8e6029fc",  # Too wide for 16-bit lanes.
-    "-s 0,21 -r 16 -b 9000000": "a87a414e0422b545",  # Scored from a part of each orbit.
-    "-s 0+1,0+2 -r 1100 -b 50000000": "a3ff169b6cad979a",  # A period of 42 million.
+    "-s 0,21 -r 16 -b 9000000": "213ed9e056383cce",  # Scored from a part of each orbit.
+    "-s 0+1,0+2 -r 1100 -b 50000000": "3d2df5104a869fe1",  # A period of 42 million.
 }
 
 for arguments, expected in EXPECTED.items():
