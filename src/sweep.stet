@@ -10,7 +10,7 @@ import ./trace { Trace }
 import ./tracer { Plan, TooFar }
 import ./unresolved
 
-// Open traces are joined when there are this many new ones, or more.
+// A join waits for at least this many new open traces.
 const batch_size = 512
 
 // The open traces may hold this many stops: 32 MB of them, or half the size of a plain survey's
@@ -30,7 +30,10 @@ type Sweep {
   judge: Judge,
   tally: Tally = Tally {},
   open: List<Trace> = [],  // Parts of orbits, and whole ones that are over the budget.
+
+  // A join may copy every open trace and every stop, so the next waits for enough new ones of both.
   join_at: Size = batch_size,
+  stops_to_wait_for: Int = 0,
 }
 
 fn Sweep.new(top: Size) -> Sweep { Sweep { judge: Judge(top) } }
@@ -50,20 +53,26 @@ inline fn Sweep.count(edit self, plan: Plan, take orbit: Trace) {
 
 inline fn Sweep.sort(edit self, plan: Plan, take one: Trace) {
   if not one.is_closed() or one.steps > plan.budget {
+    @stops_to_wait_for -= size_in_stops(one)
     @open.push(one)
   } else if one.inside > 0 {
     @count(plan, one)
   }
 }
 
+inline fn Sweep.is_due_to_join(self) -> Bool { @open.size >= @join_at and @stops_to_wait_for <= 0 }
+
 fn Sweep.join(edit self, plan: Plan) {
   for one in take trace.join(replace(edit @open, [])) { @sort(plan, one) }
-  @join_at = 2 * @open.size + batch_size
-  if @open_stops() > most_stops(plan) { fail TooLong {} }
+  stops = @open_stops()
+  (@join_at, @stops_to_wait_for) = (2 * @open.size + batch_size, stops / 4)
+  if stops > most_stops(plan) { fail TooLong {} }
 }
 
 // A trace itself takes as much memory as four stops.
-fn Sweep.open_stops(self) -> Int { @open.sum(one => one.stops.size + 4) }
+fn size_in_stops(one: Trace) -> Int { one.stops.size + 4 }
+
+fn Sweep.open_stops(self) -> Int { @open.sum(one => size_in_stops(one)) }
 
 fn Sweep.is_ragged(self) -> Bool {
   stops = @open_stops()
@@ -74,7 +83,7 @@ fn sweep_ring<T: Word>(plan: Plan, top: Size, ring: Ring) -> Sweep {
   var found = Sweep(top)
   tracer.trace_ring<T>(plan, ring, (take one) => {
     found.sort(plan, one)
-    if found.open.size >= found.join_at {
+    if found.is_due_to_join() {
       found.join(plan)
       if ring.count > 1 and found.is_ragged() { fail TooRagged {} }
     }
