@@ -4,6 +4,8 @@
 - Must the bitmap have a bit for every starting point? I read it as the means of tracing each closed
   orbit once. So in most hunts it covers only a strip that every orbit through the window has to
   cross. An orbit that may win a place is stepped again to score it, as it is to draw it.
+  A tuning is also searched again if its sweep has to start over or give way to a survey, or to
+  fill the places that are left.
 - May "a shifted copy" be the sum of two? With one copy, nearly every orbit is a plain ring. So each
   half of a step may add or subtract a second, finer copy. The spec's plain step is the case with none.
 - "A few hundred million steps" is read as the size of a whole hunt, and "the step budget" as a limit
@@ -26,7 +28,10 @@
   nothing to draw, no file is written.
 - A wrong command line exits with 2. A file that can't be saved, or a `step` that leaves the range,
   exits with 1.
-- `-o` always writes a PNG, whatever the name, and replaces a file that's there.
+- `-o` always writes a PNG, whatever the name, and replaces a file that's there. It refuses a named
+  pipe. With /dev/stdout, anything else that the command prints is mixed in with the PNG.
+- The "such as" line and an invented figure's line leave out the other options, such as `-b` or `-t`.
+- A figure is enlarged to fill its picture, so pendulums that cancel show their rounding errors.
 - A hunt counts unresolved starting points and not orbits, and names the first with its reason.
 - A hunt's steps are the plain survey's: each closed orbit once, and a walk from each unresolved start
   that's still unvisited, in row order, until the budget ends or it meets a visited start. A sweep
