@@ -1,15 +1,11 @@
 # Notes
 
 ## Open questions about the spec
-- Must the bitmap have a bit for every starting point? I read it as the means of tracing each closed
-  orbit once. So in most hunts it covers only a strip that every orbit through the window has to
-  cross. An orbit that may win a place is stepped again to score it, as it is to draw it.
-  A tuning is also searched again if its sweep has to start over or give way to a survey, or to
-  fill the places that are left.
-- May "a shifted copy" be the sum of two? With one copy, nearly every orbit is a plain ring. So each
-  half of a step may add or subtract a second, finer copy. The spec's plain step is the case with none.
-- "A few hundred million steps" is read as the size of a whole hunt, and "the step budget" as a limit
-  for each orbit.
+None. The owner has settled these:
+- The bitmap is the means of tracing each closed orbit once, and needn't have a bit for every start.
+  An orbit may be stepped again to score, confirm or draw it.
+- "A shifted copy" may be the sum or the difference of two.
+- "The step budget" is a limit for each orbit, and "a few hundred million steps" is a whole hunt.
 
 ## Rules that must always hold
 1. An undamped step can be undone exactly.
@@ -20,6 +16,10 @@
 6. A hunt of a million starting points and a few hundred million steps takes seconds.
 7. A sweep reports exactly what the plain survey would, on any number of cores.
 8. No coordinate ever wraps, in a vector lane or a pendulum.
+9. The plot is the drawing: a stroke never strays over 0.05 mm from the pen's path or skips any of
+   it, and every state of a plotted orbit has exactly one circle.
+10. No ink falls outside a plot's margins.
+11. The same drawing and options give the same file, on any number of cores.
 
 ## Other rules
 - Shifts round down, so an orbit's centre is usually off the origin, and far off for a large shift.
@@ -28,8 +28,9 @@
   nothing to draw, no file is written.
 - A wrong command line exits with 2. A file that can't be saved, or a `step` that leaves the range,
   exits with 1.
-- `-o` always writes a PNG, whatever the name, and replaces a file that's there. It refuses a named
-  pipe. With /dev/stdout, anything else that the command prints is mixed in with the PNG.
+- `-o` writes an SVG if the name ends in `.svg`, in any letter case, and a PNG for any other name. It
+  replaces a file that's there, and refuses a named pipe. With /dev/stdout, anything else that the
+  command prints is mixed in with the PNG.
 - The "such as" line and an invented figure's line leave out the other options, such as `-b` or `-t`.
 - A figure is enlarged to fill its picture, so pendulums that cancel show their rounding errors.
 - A hunt counts unresolved starting points and not orbits, and names the first with its reason.
@@ -48,3 +49,18 @@
 - To bound memory, a radius is at most 32,767 (a bitmap of up to 512 MB for each core), and a picture
   8,192 pixels wide.
 - Shifts are 0 to 31, and a second copy's shift is larger than the first's. Rates are 0.001 to 100.
+- A plot's option without an SVG, `--size` with one, and margins that leave under 10 mm either way are
+  a wrong command line. That goes for the default margin too.
+- A plot is the PNG's way up, unstretched, centred, and as large as fits with its nib inside the
+  margins, less a thousandth of a millimetre for rounding. The paper is never turned to suit it.
+- The pen's path is the PNG's: a straight line in each of a turn's 4,118 ticks. Pens get exactly equal
+  spans of time, so one may take over partway along such a line.
+- A figure that never moves gives each pen a stroke of no length at the centre.
+- A reported length is that of the stroke in the file, and has no commas.
+- A circle's radius is 0.4 of a state, and at least 0.001 mm.
+- Pens share the PNG's whole range of colors, which is at least one state wide. So a thinner ring
+  leaves the outer pens out. A pen that draws nothing has no layer and no line in the report.
+- A plotted gallery has the PNG's columns, in square cells. Each ornament's ink takes nine tenths of
+  its cell's side, even if it's the only one, and it has its own bands.
+- A plot of over 1,000,000 circles, or with cells under 10 mm, is refused after the usual text. That
+  exits with 1, and leaves any file as it was. If both apply, the message is about the circles.
