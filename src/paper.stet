@@ -1,0 +1,58 @@
+// The paper and the pens that a plot is made with. Places on the paper are in whole microns.
+
+pub type Millimetres = Int where 20 <= it <= 2000
+pub type Margin = Int where it >= 0
+pub type Hundredths = Decimal(2)
+pub type Nib = Hundredths where 0.05 <= it <= 5
+pub type Pens = Int where 1 <= it <= 8
+
+pub data Paper { width: Millimetres, height: Millimetres }
+
+pub const a4 = Paper { width: 210, height: 297 }
+const a3 = Paper { width: 297, height: 420 }
+
+pub Paper is Shown {
+  fn text(self) -> Text { "{@width}x{@height}" }
+}
+
+pub Paper is FromText {
+  misfit = "must be a4, a3 or like 300x200, in whole millimetres from 20 to 2000"
+
+  fn read(text: Str) -> Paper? {
+    if text == "a4" { return a4 }
+    if text == "a3" { return a3 }
+    (width, height) = text.cut('x')
+    Paper { width: try read_side(width), height: try read_side(try height) }
+  }
+}
+
+fn read_side(digits: Str) -> Millimetres? { Millimetres.of(try digits.parse_digits(10)) }
+
+pub const microns_per_mm = 1000
+pub type Microns = Int where 0 <= it <= 2_000_000
+
+// Measured from the paper's top left corner.
+pub data Spot { x: Microns, y: Microns }
+pub data Circle { centre: Spot, radius: Microns }
+
+pub fn Spot.squared_distance_to(self, other: Spot) -> Int {
+  (@x - other.x) * (@x - other.x) + (@y - other.y) * (@y - other.y)
+}
+
+// Whether the margins leave at least 10 mm each way.
+pub fn Paper.has_room(self, margin: Margin) -> Bool {
+  claim result == (@width - 2 * margin >= 10 and @height - 2 * margin >= 10)
+
+  margin <= (min(@width, @height) - 10) / 2
+}
+
+pub data Setup { paper: Paper, margin: Margin, nib: Nib, pens: Pens } where paper.has_room(margin)
+
+pub fn Setup.nib_microns(self) -> Int { 10 * @nib.units }
+
+// Whether the nib stays inside the margins as it goes round a circle.
+pub fn Setup.holds(self, centre: Spot, radius: Microns) -> Bool {
+  clearance = microns_per_mm * @margin + @nib_microns() / 2 + radius
+  clearance <= centre.x <= microns_per_mm * @paper.width - clearance
+    and clearance <= centre.y <= microns_per_mm * @paper.height - clearance
+}
