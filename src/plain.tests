@@ -1,6 +1,6 @@
 // A slow and obvious version of the spec, which tests compare the program with. It divides where
 // the program shifts, and calls none of the program's arithmetic.
-import ./canvas { Canvas }
+import ./canvas { Canvas, Point }
 import ./hunt { Findings }
 import ./orbit { Fate }
 import ./oscillator { Pull, State, Tuning }
@@ -54,4 +54,55 @@ pub fn total_ink(sheet: Canvas) -> F32 {
   }
 
   total
+}
+
+// The first place on a segment, at or after `least`, that's within 0.05 of a point. A place is from
+// 0 at the segment's start to 1 at its end.
+fn first_near(point: Point, from: Point, to: Point, least: F64) -> F64? {
+  length = from.distance_to(to)
+  if length == 0.0 {
+    return if point.distance_to(from) <= 0.05 { least } else { none }
+  }
+
+  (dx, dy) = ((to.x - from.x) / length, (to.y - from.y) / length)
+  along = (point.x - from.x) * dx + (point.y - from.y) * dy
+  across = (point.x - from.x) * dy - (point.y - from.y) * dx
+  if across.abs() > 0.05 { return none }
+  half = (0.05 * 0.05 - across * across).sqrt()
+  first = max((along - half) / length, least)
+  if first <= min((along + half) / length, 1.0) { first } else { none }
+}
+
+// Whether two pens can go along a stroke and a path from end to end, with neither turning back, and
+// always be within 0.05 mm of each other. This is Alt and Godau's test of the Fréchet distance.
+pub fn follows(stroke: [Point], path: [Point]) -> Bool {
+  if stroke[0].distance_to(path[0]) > 0.05 { return false }
+
+  // The segments that the stroke's pen can be on, in order, and its earliest place on each.
+  var places = Map.of_pairs([(0, 0.0)])
+  for at, to in path {
+    from = path[max(at - 1, 0)]
+    segments = places.keys()
+    [first, ..] = segments else return false
+    var next = Map<Int, F64>(), at_corner: F64? = none  // The path's pen, as the other turns.
+    for segment in first..stroke.size - 1 {
+      before = places.get(segment)
+      if before is none and at_corner is none {
+        if segment > segments[segments.size - 1] { break }
+        continue
+      }
+
+      least = if at_corner is none and before is some(place) { place } else { 0.0 }
+      if first_near(to, stroke[segment], stroke[segment + 1], least) is some(place) {
+        next[segment] = place
+      }
+
+      soonest = if before is none and at_corner is some(place) { place } else { 0.0 }
+      at_corner = first_near(stroke[segment + 1], from, to, soonest)
+    }
+
+    places = next
+  }
+
+  places.has(stroke.size - 2) and stroke[stroke.size - 1].distance_to(path[path.size - 1]) <= 0.05
 }
