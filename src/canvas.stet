@@ -89,24 +89,40 @@ pub fn Bounds.include(edit self, point: Point) {
   @high = Point { x: max(@high.x, point.x), y: max(@high.y, point.y) }
 }
 
-// Places a figure, whose y points up, in the middle of a square canvas, whose y points down.
-pub type Frame { centre: Point, half_side: F64, pub readonly scale: F64 }
+fn Bounds.centre(self) -> Point {
+  Point { x: (@low.x + @high.x) / 2.0, y: (@low.y + @high.y) / 2.0 }
+}
+
+// Places a figure, whose y points up, on a sheet, whose y points down. Its centre goes to `middle`.
+pub type Frame { centre: Point, middle: Point, pub readonly scale: F64 }
 
 const filled_share = 0.92  // The rest of the side is margin.
 
+// Fills a square canvas.
 // `padding` is in the figure's units. It leaves room for dots, and gives a lone point a size.
 pub fn Bounds.frame(self, side: Size, padding: F64) -> Frame {
   extent = max(@high.x - @low.x, @high.y - @low.y) + 2.0 * padding
   Frame {
-    centre: Point { x: (@low.x + @high.x) / 2.0, y: (@low.y + @high.y) / 2.0 },
-    half_side: F64(side) / 2.0,
+    centre: @centre(),
+    middle: Point { x: F64(side) / 2.0, y: F64(side) / 2.0 },
     scale: filled_share * F64(side) / extent,
   }
 }
 
+// A rectangle on a sheet.
+pub data Area { middle: Point, width: F64, height: F64 }
+
+// Makes a figure and its padding as large as fits, without stretching it.
+pub fn Bounds.fit(self, area: Area, padding: F64) -> Frame {
+  (width, height) = (@high.x - @low.x + 2.0 * padding, @high.y - @low.y + 2.0 * padding)
+  is_point = width == 0.0 and height == 0.0
+  scale = if is_point { 1.0 } else { min(area.width / width, area.height / height) }
+  Frame { centre: @centre(), middle: area.middle, scale }
+}
+
 pub fn Frame.place(self, point: Point) -> Point {
   Point {
-    x: @half_side + (point.x - @centre.x) * @scale,
-    y: @half_side - (point.y - @centre.y) * @scale,
+    x: @middle.x + (point.x - @centre.x) * @scale,
+    y: @middle.y - (point.y - @centre.y) * @scale,
   }
 }

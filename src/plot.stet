@@ -12,9 +12,9 @@ pub table Medium | most_cover: F64 {
 // A short path's line is a pixel wide, or this share of a large sheet's side.
 const widest_line = 0.001
 
-fn point_of(position: Position) -> Point { Point { x: F64(position.x), y: F64(position.y) } }
+pub fn point_of(position: Position) -> Point { Point { x: F64(position.x), y: F64(position.y) } }
 
-fn each_line(figure: Figure, visit: fn(Point, Point)) {
+pub fn each_line(figure: Figure, visit: fn(Point, Point)) {
   var from = point_of(figure.start())
   figure.run(position => {
     to = point_of(position)

@@ -1,0 +1,80 @@
+import ./paper { Paper, Pens, a4 }
+import ./pendulum { Pendulum }
+import ./plain
+
+const usual = Setup { paper: a4, margin: 15, nib: 0.3, pens: 1 }
+
+fn figure_of(recipe: Str) -> Figure {
+  pendulums = recipe.words().map(word => Pendulum.read(word) else panic("the pendulum is valid"))
+  Figure { pendulums, turns: 1, half_life: 2 }
+}
+
+fn corners(layer: Layer) -> List<Spot> {
+  :stroke(spots) = layer.marks else panic("a figure's layer is a stroke")
+  spots
+}
+
+fn in_mm(spot: Spot) -> Point { Point { x: F64(spot.x) / 1000.0, y: F64(spot.y) / 1000.0 } }
+
+// Where the pen is on the paper after each tick, from the ticket's words.
+fn path_on_paper(figure: Figure, setup: Setup) -> List<Point> {
+  var xs: List<Int> = [figure.start().x], ys: List<Int> = [figure.start().y]
+  figure.run(position => {
+    xs.push(position.x)
+    ys.push(position.y)
+  })
+
+  ([left, .., right], [bottom, .., top]) = (xs.sorted(), ys.sorted()) else panic("it has ticks")
+  (width, height) = (F64(setup.paper.width), F64(setup.paper.height))
+  lost = F64(2 * setup.margin) + F64(setup.nib)
+  scale = min((width - lost) / F64(right - left), (height - lost) / F64(top - bottom))
+  List.filled_by(xs.size, at => Point {
+    x: width / 2.0 + scale * F64(2 * xs[at] - left - right) / 2.0,
+    y: height / 2.0 - scale * F64(2 * ys[at] - bottom - top) / 2.0,
+  })
+}
+
+// The part of a path between two times, in ticks.
+fn span(path: [Point], from: F64, to: F64) -> List<Point> {
+  var times: List<F64> = [from]
+  for tick in 0..path.size {
+    if from < F64(tick) < to { times.push(F64(tick)) }
+  }
+
+  times.push(to)
+  times.map(time => {
+    tick = time.to_int_clamped(0, path.size - 2)
+    (a, b, late) = (path[tick], path[tick + 1], time - F64(tick))
+    Point { x: (1.0 - late) * a.x + late * b.x, y: (1.0 - late) * a.y + late * b.y }
+  })
+}
+
+test "each pen follows its span of the path, from where the last ended" {
+  figure = figure_of(each("ccw:2:92:73 cw:5.009:97:321", "x:1 x:9:20", "y:3", "cw:100 y:1"))
+  setup = each(
+    usual,
+    Setup { ..usual, pens: 7 },
+    Setup { paper: Paper { width: 2000, height: 1999 }, margin: 0, nib: 0.05, pens: 3 },
+    Setup { paper: Paper { width: 31, height: 20 }, margin: 5, nib: 5, pens: 8 },
+  )
+  path = path_on_paper(figure, setup)
+  layers = figure_layers(figure, setup)
+  expect layers.map(layer => Int(layer.pen)) == List.filled_by(setup.pens, index => index + 1)
+
+  ticks = F64(path.size - 1) / F64(setup.pens)
+  for index, layer in layers {
+    part = span(path, F64(index) * ticks, F64(index + 1) * ticks)
+    expect plain.follows(corners(layer).map(in_mm), part)
+    expect corners(layer).all(corner => setup.holds(corner, 0))
+    if index > 0 {
+      expect corners(layers[index - 1]).last() == corners(layer)[0]
+    }
+  }
+}
+
+test "a figure that never moves gives strokes of no length at the centre" {
+  pens: Pens = each(1, 3)
+  centre = Spot { x: 105_000, y: 148_500 }
+  expect figure_layers(figure_of(""), Setup { ..usual, pens }).map(corners)
+    == List.filled_by(pens, _ => List.filled(2, centre))
+}
