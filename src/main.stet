@@ -7,16 +7,19 @@ import ./invent
 import ./orbit { Budget, default_budget }
 import ./oscillator { State, Tuning }
 import ./palette
+import ./paper { Margin, Nib, Paper, Pens, Setup }
 import ./pen { Figure, HalfLife, Turns }
 import ./pendulum { Pendulum }
 import ./plot
+import ./plotter
 import ./portrait
 import ./survey { ClosedOrbit }
+import ./svg { Layer }
 import ./window { Radius }
 
 // Draws pendulum figures with shifts and additions, and hunts for ornaments that rounding makes.
 type Command =
-  | draw(DrawOptions)                    // draw a harmonograph figure
+  | draw(DrawOptions, PlotOptions)       // draw a harmonograph figure
   | hunt(HuntOptions)                    // search tiny amplitudes for ornaments
   | orbit(x: i32, y: i32, OrbitOptions)  // find the period of one starting point, and draw it
   | step(x: i32, y: i32, StepOptions)    // print the states that follow a starting point
@@ -34,7 +37,7 @@ data DrawOptions {
   turns: Turns = 40,         // how long to draw, in swings of a pendulum of rate 1
   half_life: HalfLife = 16,  // how many turns it takes for the swings to halve
   undamped: Bool,            // turn the damping off
-  out: cli.File?,            // save a PNG, in place of drawing in the terminal
+  out: cli.File?,            // save a PNG, or a plot if FILE ends in .svg, in place of drawing here
   size: Side?,               // the picture's width and height
 }
 
@@ -60,6 +63,14 @@ data StepOptions {
   back: Bool,       // undo steps
 }
 
+// These are optional, and have no defaults here, since it's a mistake to give one without an SVG.
+data PlotOptions {
+  paper: Paper?,    // a plot's paper: a4 (the default), a3, or WxH in millimetres, each 20 to 2000
+  margin: Margin?,  // a plot's margin on every side, 15 by default
+  nib: Nib?,        // the width of a plot's line, 0.3 by default
+  pens: Pens?,      // how many pens share a plot, each with its own layer, 1 by default
+}
+
 Command is cli.Cli
 
 DrawOptions is cli.Cli {
@@ -83,6 +94,31 @@ OrbitOptions is cli.Cli {
 
 StepOptions is cli.Cli { shifts as "-s --shifts A,B", count as "-n --count N" }
 
+PlotOptions is cli.Cli {
+  paper as "--paper SIZE", margin as "--margin MM", nib as "--nib MM"
+}
+
+fn refuse(message: LogLine) -> never { fail cli.invalid("harmonograph", message) }
+
+// Returns none if the output isn't an SVG.
+fn PlotOptions.setup(self, out: cli.File?, size: Side?) -> Setup? {
+  if not (out is some(file) and file.text().lower_ascii().ends_with(".svg")) {
+    if @paper is not none { refuse("--paper needs -o FILE.svg") }
+    if @margin is not none { refuse("--margin needs -o FILE.svg") }
+    if @nib is not none { refuse("--nib needs -o FILE.svg") }
+    if @pens is not none { refuse("--pens needs -o FILE.svg") }
+    return none
+  }
+
+  if size is not none {
+    refuse("--size isn't for an SVG, which has the size of its --paper")
+  }
+
+  (sheet, margin) = (@paper else paper.a4, @margin else 15)
+  if not sheet.has_room(margin) { refuse("--margin has to leave 10 mm of the paper each way") }
+  Setup { paper: sheet, margin, nib: @nib else 0.3, pens: @pens else 1 }
+}
+
 type LeftRange { steps: Int }
 
 // The side of the largest Braille picture that fits the terminal, with a few lines to spare.
@@ -104,6 +140,11 @@ fn show(sheet: Canvas, out: Path?) {
   }
 }
 
+fn save_plot(file: Path, setup: Setup, layers: [Layer]) {
+  io.save_with(file, add => svg.write(setup, layers, add))
+  for layer in layers { Console.print(layer.summary()) }
+}
+
 // Prints the pendulums too, so that the user can draw them again or adjust them.
 fn invented_pendulums(seed: Int?) -> List<Pendulum> {
   pendulums = invent.pendulums(seed else Random.below(Int.max_value()))
@@ -111,7 +152,7 @@ fn invented_pendulums(seed: Int?) -> List<Pendulum> {
   pendulums
 }
 
-fn run_draw(options: DrawOptions) {
+fn run_draw(options: DrawOptions, plotting: Setup?) {
   pendulums = if options.pendulums.is_empty() {
     invented_pendulums(options.seed)
   } else {
@@ -121,6 +162,11 @@ fn run_draw(options: DrawOptions) {
   half_life: HalfLife? = if options.undamped { none } else { options.half_life }
   figure = Figure { pendulums, turns: options.turns, half_life }
   out = options.out?.path()
+  if out is some(file) and plotting is some(setup) {
+    save_plot(file, setup, plotter.figure_layers(figure, setup))
+    return
+  }
+
   medium: plot.Medium = if out is none { :braille } else { :png }
   show(plot.draw(figure, options.size else default_side(out), medium), out)
 }
@@ -164,7 +210,7 @@ fn run_step(start: State, options: StepOptions) {
 
 fn run(command: Command) {
   match command {
-    :draw(options) => run_draw(options)
+    :draw(options, plotting) => run_draw(options, plotting.setup(options.out, options.size))
     :hunt(options) => run_hunt(options)
     :orbit(x, y, options) => run_orbit(State { x, y }, options)
     :step(x, y, options) => run_step(State { x, y }, options)
@@ -173,12 +219,15 @@ fn run(command: Command) {
 
 fn main() -> u8 {
   command = cli.read<Command>("harmonograph") catch e { return cli.report(e) }
-  if command is :draw(options) and options.seed is not none and not options.pendulums.is_empty() {
+  if command is :draw(options, _)
+      and options.seed is not none
+      and not options.pendulums.is_empty() {
     return cli.report(cli.invalid("harmonograph", "give pendulums or --seed, but not both"))
   }
 
   run(command) catch e {
     return match e {
+      cli.Error(mistake) => cli.report(mistake)
       LeftRange(left) => io.report(1, "harmonograph: step {left.steps} leaves the 32-bit range")
       io.Error(reason) => io.report(1, "harmonograph: {reason}")
     }

@@ -1,5 +1,5 @@
 // These tests run the real main on a simulated machine.
-import server/scenarios { CommandResult, read_file_bytes, run_command }
+import server/scenarios { CommandResult, read_file, read_file_bytes, run_command, write_file }
 
 fn with_tool(scene: fn()) { scenarios.run(main, autostart: false, scene) }
 
@@ -148,5 +148,79 @@ test "a wrong command line exits with 2" with scenarios {
   )
   with_tool(() => {
     expect run_command(arguments) is CommandResult { exit_code: 2, stdout: "", .. }
+  })
+}
+
+fn saved_plot(name: Str) -> Text {
+  file = read_file(name) else panic("the plot was saved")
+  expect file.starts_with("<?xml") and file.ends_with("</svg>\n")
+  file
+}
+
+test "draw plots a figure, and reports each pen's length" with scenarios {
+  with_tool(() => {
+    expect run_command("draw --seed 15 --pens 4 -o flower.svg") == CommandResult {
+      stdout: "draw ccw:2:92:73 cw:5.009:97:321\n"
+        + "pen 1: 12.6 m\npen 2: 8.2 m\npen 3: 5.3 m\npen 4: 3.4 m\n",
+    }
+
+    flower = saved_plot("flower.svg")
+    expect flower.size < 250_000 and flower.count("<path") == 4
+    expect flower.contains(`viewBox="0 0 210 297"`) and flower.contains(`stroke-width="0.30"`)
+  })
+}
+
+test "a plot takes its paper, margin and nib from the options" with scenarios {
+  with_tool(() => {
+    expect run_command("draw y:1 --undamped -t 10 --paper a3 --nib 5 --pens 3 -o LINE.SVG")
+      == CommandResult { stdout: "pen 1: 2.6 m\npen 2: 2.5 m\npen 3: 2.6 m\n" }
+    expect saved_plot("LINE.SVG").contains(`width="297mm" height="420mm"`)
+    expect run_command(
+      "draw x:1 -t 6 --half-life 2 --paper 1000x200 --margin 0 --nib 2 --pens 3 -o fade.svg"
+    ) == CommandResult { stdout: "pen 1: 3.1 m\npen 2: 1.6 m\npen 3: 0.8 m\n" }
+  })
+}
+
+test "a name that doesn't end in .svg is still a PNG" with scenarios {
+  name = each("svg", "a.svg.png", "a.svgz")
+  with_tool(() => {
+    expect run_command("draw x:1 -t 1 --size 8 -o {name}") == CommandResult {}
+    expect png_size(name) == (8, 8)
+  })
+}
+
+test "a plot that can't be saved has no report" with scenarios {
+  with_tool(() => {
+    expect run_command("draw x:1 -t 1 -o missing/a.svg")
+      is CommandResult { exit_code: 1, stdout: "", .. }
+  })
+}
+
+test "a wrong option for a plot is named, before anything is printed or saved" with scenarios {
+  command = "draw --seed 15"
+  (options, name) = each(
+    ("--paper a5 -o a.svg", "--paper"),
+    ("--paper 19x300 -o a.svg", "--paper"),
+    ("--margin -1 -o a.svg", "--margin"),
+    ("--margin 1.5 -o a.svg", "--margin"),
+    ("--margin 101 -o a.svg", "--margin"),
+    ("--margin 9223372036854775807 -o a.svg", "--margin"),
+    ("--paper 40x39 -o a.svg", "--margin"),
+    ("--nib 0.04 -o a.svg", "--nib"),
+    ("--nib 5.01 -o a.svg", "--nib"),
+    ("--nib 0.305 -o a.svg", "--nib"),
+    ("--pens 0 -o a.svg", "--pens"),
+    ("--pens 9 -o a.svg", "--pens"),
+    ("--size 100 -o a.svg", "--size"),
+    ("--paper a4", "--paper"),
+    ("--margin 15 -o a.png", "--margin"),
+    ("--nib 0.3", "--nib"),
+    ("--pens 1 -o a.png", "--pens"),
+  )
+  with_tool(() => {
+    write_file("a.svg", "old")
+    outcome = run_command("{command} {options}")
+    expect outcome.exit_code == 2 and outcome.stdout == "" and outcome.stderr.contains(name)
+    expect read_file("a.svg") == "old" and read_file_bytes("a.png") is none
   })
 }
