@@ -19,10 +19,11 @@ import ./window { Radius }
 
 // Draws pendulum figures with shifts and additions, and hunts for ornaments that rounding makes.
 type Command =
-  | draw(DrawOptions, PlotOptions)       // draw a harmonograph figure
-  | hunt(HuntOptions)                    // search tiny amplitudes for ornaments
-  | orbit(x: i32, y: i32, OrbitOptions)  // find the period of one starting point, and draw it
-  | step(x: i32, y: i32, StepOptions)    // print the states that follow a starting point
+  | draw(DrawOptions, PlotOptions)  // draw a harmonograph figure
+  | hunt(HuntOptions)               // search tiny amplitudes for ornaments
+  // find the period of one starting point, and draw it
+  | orbit(x: i32, y: i32, OrbitOptions, PlotOptions)
+  | step(x: i32, y: i32, StepOptions)  // print the states that follow a starting point
 
 const default_dots = 128
 const default_pixels = 1200
@@ -37,7 +38,7 @@ data DrawOptions {
   turns: Turns = 40,         // how long to draw, in swings of a pendulum of rate 1
   half_life: HalfLife = 16,  // how many turns it takes for the swings to halve
   undamped: Bool,            // turn the damping off
-  out: cli.File?,            // save a PNG, or a plot if FILE ends in .svg, in place of drawing here
+  out: cli.File?,            // save a PNG, or a plot if FILE ends in .svg
   size: Side?,               // the picture's width and height
 }
 
@@ -53,7 +54,7 @@ data HuntOptions {
 data OrbitOptions {
   shifts: Tuning,                   // as for step
   budget: Budget = default_budget,  // give up after this many steps
-  out: cli.File?,                   // save a PNG, in place of drawing in the terminal
+  out: cli.File?,                   // save a PNG, or a plot if FILE ends in .svg
   size: Side?,                      // the picture's width and height
 }
 
@@ -190,12 +191,17 @@ fn run_hunt(options: HuntOptions) {
   }
 }
 
-fn run_orbit(start: State, options: OrbitOptions) {
+fn run_orbit(start: State, options: OrbitOptions, plotting: Setup?) {
   fate = orbit.fate_of(options.shifts, start, options.budget)
   Console.print("{fate}")
   :closed(period) = fate else return
   closed = ClosedOrbit { tuning: options.shifts, start, period }
   out = options.out?.path()
+  if out is some(file) and plotting is some(setup) {
+    save_plot(file, setup, plotter.orbit_layers(closed, setup))
+    return
+  }
+
   show(portrait.draw(closed, options.size else default_side(out)), out)
 }
 
@@ -212,7 +218,8 @@ fn run(command: Command) {
   match command {
     :draw(options, plotting) => run_draw(options, plotting.setup(options.out, options.size))
     :hunt(options) => run_hunt(options)
-    :orbit(x, y, options) => run_orbit(State { x, y }, options)
+    :orbit(x, y, options, plotting) =>
+      run_orbit(State { x, y }, options, plotting.setup(options.out, options.size))
     :step(x, y, options) => run_step(State { x, y }, options)
   }
 }
@@ -229,6 +236,7 @@ fn main() -> u8 {
     return match e {
       cli.Error(mistake) => cli.report(mistake)
       LeftRange(left) => io.report(1, "harmonograph: step {left.steps} leaves the 32-bit range")
+      plotter.Refusal(reason) => io.report(1, "harmonograph: {reason}")
       io.Error(reason) => io.report(1, "harmonograph: {reason}")
     }
   }

@@ -197,7 +197,7 @@ test "a plot that can't be saved has no report" with scenarios {
 }
 
 test "a wrong option for a plot is named, before anything is printed or saved" with scenarios {
-  command = "draw --seed 15"
+  command = each("draw --seed 15", "orbit 5 0 -s 0,0")
   (options, name) = each(
     ("--paper a5 -o a.svg", "--paper"),
     ("--paper 19x300 -o a.svg", "--paper"),
@@ -222,5 +222,33 @@ test "a wrong option for a plot is named, before anything is printed or saved" w
     outcome = run_command("{command} {options}")
     expect outcome.exit_code == 2 and outcome.stdout == "" and outcome.stderr.contains(name)
     expect read_file("a.svg") == "old" and read_file_bytes("a.png") is none
+  })
+}
+
+test "orbit plots a circle for each state" with scenarios {
+  with_tool(() => {
+    expect run_command("orbit -32 -32 -s 0-3,1-4 --pens 3 -o snowflake.svg") == CommandResult {
+      stdout: "period 2106\npen 1: 774 circles\npen 2: 700 circles\npen 3: 632 circles\n",
+    }
+
+    expect saved_plot("snowflake.svg").count("<circle") == 2106
+    expect run_command("orbit 0 0 -s 2,2 --pens 3 -o point.svg")
+      == CommandResult { stdout: "period 1\npen 1: 1 circle\n" }
+    expect saved_plot("point.svg").count("<g") == 1
+  })
+}
+
+test "an orbit that's unresolved or too long to plot leaves the file alone" with scenarios {
+  with_tool(() => {
+    write_file("a.svg", "old")
+    expect run_command("orbit 5 0 -s 0,0 -b 5 -o a.svg")
+      == CommandResult { stdout: "unresolved: no return within 5 steps\n" }
+    expect run_command("orbit -1 -1 -s 0,19 -b 1048580 -o a.svg") == CommandResult {
+      exit_code: 1,
+      stdout: "period 1048580\n",
+      stderr: "harmonograph: the plot would have 1048580 circles, and may have 1000000\n",
+    }
+
+    expect read_file("a.svg") == "old"
   })
 }

@@ -1,10 +1,16 @@
 // Lays a drawing out on paper, and shares it among the pens.
 import ./canvas { Area, Bounds, Point }
-import ./paper { Microns, Setup, Spot, microns_per_mm }
+import ./lens { Lens }
+import ./orbit
+import ./oscillator { State }
+import ./paper { Circle, Microns, Pens, Setup, Spot, microns_per_mm }
 import ./pen { Figure }
 import ./plot { each_line, point_of }
+import ./portrait
 import ./stroke { Stroke }
+import ./survey { ClosedOrbit }
 import ./svg { Layer }
+import ./tour
 
 fn rounded(length: F64) -> Microns {
   Microns(length.round().to_int() else panic("a length on the paper is finite"))
@@ -58,4 +64,64 @@ pub fn figure_layers(figure: Figure, setup: Setup) -> List<Layer> {
   })
 
   layers
+}
+
+const most_circles = 1_000_000
+const circle_radius = 0.4  // In states. It's two thirds of a portrait's dot.
+
+pub type Refusal = too_many_circles(Int)
+
+pub Refusal is Shown {
+  fn text(self) -> LogLine {
+    match self {
+      :too_many_circles(count) => "the plot would have {count} circles, and may have {most_circles}"
+    }
+  }
+}
+
+fn check_circles(count: Int) {
+  if count > most_circles { fail Refusal.too_many_circles(count) }
+}
+
+fn states_of(closed: ClosedOrbit) -> List<State> {
+  var states = List<State>()
+  _ = orbit.follow(closed.tuning, closed.start, closed.period, state => states.push(state))
+  states
+}
+
+// The pen whose band of the palette has this shade. The very end belongs to the last.
+fn pen_for(shade: F64, pens: Pens) -> Pens { (shade * F64(pens)).to_int_clamped(0, pens - 1) + 1 }
+
+data Dot { pen: Pens, circle: Circle }
+
+// A dot for each state, with all their ink in the area.
+fn dots_of(closed: ClosedOrbit, area: Area, setup: Setup) -> List<Dot> {
+  lens = Lens(closed.tuning)
+  (bounds, band) = portrait.measure(closed, lens)
+  frame = bounds.fit(for_nib(area, setup), circle_radius)
+  radius = max(rounded(circle_radius * frame.scale), 1)  // A plotter would skip a radius of 0.
+  states_of(closed).map(state => {
+    point = lens.view(state)
+    Dot {
+      pen: pen_for(band.share(point), setup.pens),
+      circle: Circle { centre: spot_of(frame.place(point)), radius },
+    }
+  })
+}
+
+fn layers_of(dots: [Dot], pens: Pens) -> List<Layer> {
+  var layers = List<Layer>()
+  for pen in 1..=pens {
+    circles = dots.filter(dot => dot.pen == pen).map(dot => dot.circle)
+    if not circles.is_empty() {
+      layers.push(Layer { pen, marks: :circles(tour.ordered(circles)) })
+    }
+  }
+
+  layers
+}
+
+pub fn orbit_layers(closed: ClosedOrbit, setup: Setup) -> List<Layer> {
+  check_circles(closed.period)
+  layers_of(dots_of(closed, inside_margins(setup), setup), setup.pens)
 }

@@ -1,4 +1,4 @@
-import ./paper { Paper, Pens, a4 }
+import ./paper { Paper, a4 }
 import ./pendulum { Pendulum }
 import ./plain
 
@@ -77,4 +77,46 @@ test "a figure that never moves gives strokes of no length at the centre" {
   centre = Spot { x: 105_000, y: 148_500 }
   expect figure_layers(figure_of(""), Setup { ..usual, pens }).map(corners)
     == List.filled_by(pens, _ => List.filled(2, centre))
+}
+
+fn closed_orbit(shifts: Str, x: i32, y: i32) -> ClosedOrbit {
+  (tuning, start) = (plain.tuned(shifts), State { x, y })
+  :closed(period) = plain.fate(tuning, start, 100_000) else panic("a test's orbit closes")
+  ClosedOrbit { tuning, start, period }
+}
+
+fn circles(layer: Layer) -> List<Circle> {
+  :circles(drawn) = layer.marks else panic("an ornament's layer is circles")
+  drawn
+}
+
+test "the snowflake's pen travels under 8 m" {
+  [layer] = orbit_layers(closed_orbit("0-3,1-4", -32, -32), usual) else panic("it has one pen")
+  centres = circles(layer).map(circle => in_mm(circle.centre))
+  var travel = 0.0
+  for at in 1..centres.size { travel += centres[at - 1].distance_to(centres[at]) }
+  expect centres.size == 2106 and travel < 8000.0
+}
+
+test "a lone state fills the margins" {
+  ring = Circle { centre: Spot { x: 105_000, y: 148_500 }, radius: 89_849 }
+  expect orbit_layers(closed_orbit("31,31", 5, 5), Setup { ..usual, pens: 8 })
+    == [Layer { pen: 1, marks: :circles([ring]) }]
+}
+
+test "any small orbit is inside any margins" (shifts: (u8, u8), x: i8, y: i8, setup: Setup) {
+  closed = closed_orbit("{shifts.0 % 4},{shifts.1 % 4}", x, y)
+  drawn = orbit_layers(closed, setup).flat_map(circles)
+  expect drawn.size == closed.period
+  expect drawn.all(circle => circle.radius > 0 and setup.holds(circle.centre, circle.radius))
+}
+
+test "the circles of a huge hexagon have a radius, and stay inside the margins" {
+  drawn = orbit_layers(closed_orbit("0,0", 2_000_000_000, 0), usual).flat_map(circles)
+  expect drawn.size == 6 and drawn.all(one => one.radius == 1 and usual.holds(one.centre, 1))
+}
+
+test "a million circles are allowed, and no more" {
+  check_circles(1_000_000)
+  expect check_circles(1_000_001) fails :too_many_circles(1_000_001)
 }

@@ -13,14 +13,19 @@ fn each_point(closed: ClosedOrbit, lens: Lens, visit: fn(Point)) {
   _ = orbit.follow(closed.tuning, closed.start, closed.period, state => visit(lens.view(state)))
 }
 
-pub fn draw(closed: ClosedOrbit, side: Size) -> Canvas {
-  lens = Lens(closed.tuning)
+pub fn measure(closed: ClosedOrbit, lens: Lens) -> (Bounds, Band) {
   var bounds = Bounds(lens.view(closed.start)), band = Band()
   each_point(closed, lens, point => {
     bounds.include(point)
     band.include(point)
   })
 
+  (bounds, band)
+}
+
+pub fn draw(closed: ClosedOrbit, side: Size) -> Canvas {
+  lens = Lens(closed.tuning)
+  (bounds, band) = measure(closed, lens)
   frame = bounds.frame(side, 1.0)
   var sheet = Canvas(side, side)
   each_point(closed, lens, point => {
