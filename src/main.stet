@@ -20,7 +20,7 @@ import ./window { Radius }
 // Draws pendulum figures with shifts and additions, and hunts for ornaments that rounding makes.
 type Command =
   | draw(DrawOptions, PlotOptions)  // draw a harmonograph figure
-  | hunt(HuntOptions)               // search tiny amplitudes for ornaments
+  | hunt(HuntOptions, PlotOptions)  // search tiny amplitudes for ornaments
   // find the period of one starting point, and draw it
   | orbit(x: i32, y: i32, OrbitOptions, PlotOptions)
   | step(x: i32, y: i32, StepOptions)  // print the states that follow a starting point
@@ -47,7 +47,7 @@ data HuntOptions {
   radius: Radius = 32,              // start from every x and y from -N to N
   budget: Budget = default_budget,  // give up on an orbit after this many steps
   top: Size = 9,                    // how many ornaments to show
-  out: cli.File?,                   // save them together as a PNG
+  out: cli.File?,                   // save them together as a PNG, or a plot if FILE ends in .svg
   size: Side?,                      // the picture's width
 }
 
@@ -172,7 +172,7 @@ fn run_draw(options: DrawOptions, plotting: Setup?) {
   show(plot.draw(figure, options.size else default_side(out), medium), out)
 }
 
-fn run_hunt(options: HuntOptions) {
+fn run_hunt(options: HuntOptions, plotting: Setup?) {
   tunings = if options.shifts.is_empty() { hunt.catalog() } else { Set.of(options.shifts).keys() }
   findings = hunt.hunt(tunings, options.radius, options.budget, options.top)
   Console.print(findings.summary(proof_only(options.budget)))
@@ -186,8 +186,12 @@ fn run_hunt(options: HuntOptions) {
     if out is none { show(portrait.draw(ornament.orbit, side), none) }
   }
 
-  if out is some(file) {
-    io.save(file, portrait.gallery(findings.best.map(one => one.orbit), side))
+  file = out else return
+  orbits = findings.best.map(one => one.orbit)
+  if plotting is some(setup) {
+    save_plot(file, setup, plotter.gallery_layers(orbits, setup))
+  } else {
+    io.save(file, portrait.gallery(orbits, side))
   }
 }
 
@@ -217,7 +221,7 @@ fn run_step(start: State, options: StepOptions) {
 fn run(command: Command) {
   match command {
     :draw(options, plotting) => run_draw(options, plotting.setup(options.out, options.size))
-    :hunt(options) => run_hunt(options)
+    :hunt(options, plotting) => run_hunt(options, plotting.setup(options.out, options.size))
     :orbit(x, y, options, plotting) =>
       run_orbit(State { x, y }, options, plotting.setup(options.out, options.size))
     :step(x, y, options) => run_step(State { x, y }, options)

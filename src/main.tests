@@ -197,7 +197,7 @@ test "a plot that can't be saved has no report" with scenarios {
 }
 
 test "a wrong option for a plot is named, before anything is printed or saved" with scenarios {
-  command = each("draw --seed 15", "orbit 5 0 -s 0,0")
+  command = each("draw --seed 15", "orbit 5 0 -s 0,0", "hunt -s 1,2 -r 2")
   (options, name) = each(
     ("--paper a5 -o a.svg", "--paper"),
     ("--paper 19x300 -o a.svg", "--paper"),
@@ -249,6 +249,45 @@ test "an orbit that's unresolved or too long to plot leaves the file alone" with
       stderr: "harmonograph: the plot would have 1048580 circles, and may have 1000000\n",
     }
 
+    expect read_file("a.svg") == "old"
+  })
+}
+
+test "hunt plots a gallery, unless there is nothing to show" with scenarios {
+  report = """
+    tunings            1
+    starting points    289
+    steps              3,062
+    closed orbits      33
+    longest period     2,106
+    unresolved starts  0
+
+    1. score 1060, period 2106: orbit 7 -8 -s 0-3,1-4
+    2. score 232, period 606: orbit -8 -8 -s 0-3,1-4
+    3. score 0, period 40: orbit -5 -8 -s 0-3,1-4
+    pen 1: 1,522 circles
+    pen 2: 1,230 circles
+
+    """
+  with_tool(() => {
+    expect run_command("hunt -s 0-3,1-4 -r 8 -n 3 --pens 2 -o gallery.svg")
+      == CommandResult { stdout: report }
+    expect saved_plot("gallery.svg").count("<circle") == 2752
+    expect run_command("hunt -s 1,2 -r 6 -n 0 -o b.svg") == run_command("hunt -s 1,2 -r 6 -n 0")
+    expect read_file("b.svg") is none
+  })
+}
+
+test "a gallery that's refused still has the usual text, and leaves the file alone" with scenarios {
+  (search, options, word) = each(
+    ("-s 0-3,1-4 -r 8 -n 3", "--paper 49x100", "cells"),
+    ("-s 0,19 -s 19,0 -r 1 -n 2", "", "circles"),  // Neither of these is too long by itself.
+  )
+  with_tool(() => {
+    write_file("a.svg", "old")
+    outcome = run_command("hunt {search} {options} -o a.svg")
+    expect outcome.exit_code == 1 and outcome.stderr.contains(word)
+    expect outcome.stdout == run_command("hunt {search} --size 8 -o a.png").stdout
     expect read_file("a.svg") == "old"
   })
 }

@@ -67,14 +67,16 @@ pub fn figure_layers(figure: Figure, setup: Setup) -> List<Layer> {
 }
 
 const most_circles = 1_000_000
+const least_cell_mm = 10
 const circle_radius = 0.4  // In states. It's two thirds of a portrait's dot.
 
-pub type Refusal = too_many_circles(Int)
+pub type Refusal = too_many_circles(Int) | small_cells
 
 pub Refusal is Shown {
   fn text(self) -> LogLine {
     match self {
       :too_many_circles(count) => "the plot would have {count} circles, and may have {most_circles}"
+      :small_cells => "the gallery's cells would be under {least_cell_mm} mm: use a larger --paper or a lower --top"
     }
   }
 }
@@ -124,4 +126,35 @@ fn layers_of(dots: [Dot], pens: Pens) -> List<Layer> {
 pub fn orbit_layers(closed: ClosedOrbit, setup: Setup) -> List<Layer> {
   check_circles(closed.period)
   layers_of(dots_of(closed, inside_margins(setup), setup), setup.pens)
+}
+
+const filled_share = 0.9  // Of a cell's side.
+
+// The part of each cell that its ornament may fill, in reading order.
+fn cells(count: Size, setup: Setup) -> List<Area> {
+  require count > 0
+
+  page = inside_margins(setup)
+  columns = portrait.columns_for(count)
+  rows = count.ceil_div(columns)
+  side = min(page.width / F64(columns), page.height / F64(rows))
+  if side < F64(least_cell_mm * microns_per_mm) { fail Refusal.small_cells }
+
+  List.filled_by(count, index => Area {
+    middle: Point {
+      x: page.middle.x + side * (F64(index % columns) - F64(columns - 1) / 2.0),
+      y: page.middle.y + side * (F64(index / columns) - F64(rows - 1) / 2.0),
+    },
+    width: filled_share * side,
+    height: filled_share * side,
+  })
+}
+
+pub fn gallery_layers(orbits: [ClosedOrbit], setup: Setup) -> List<Layer> {
+  require orbits.size > 0
+
+  check_circles(orbits.sum(closed => closed.period))
+  var dots = List<Dot>()
+  for index, cell in cells(orbits.size, setup) { dots.append(dots_of(orbits[index], cell, setup)) }
+  layers_of(dots, setup.pens)
 }

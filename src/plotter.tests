@@ -120,3 +120,24 @@ test "a million circles are allowed, and no more" {
   check_circles(1_000_000)
   expect check_circles(1_000_001) fails :too_many_circles(1_000_001)
 }
+
+test "a gallery's grid is centred, and in reading order" {
+  orbits = List.filled(5, closed_orbit("31,31", 5, 5))
+  drawn = gallery_layers(orbits, usual).flat_map(circles)
+  expect drawn.all(circle => circle.radius == 26_849)  // The cells are 60 mm.
+  expect drawn.map(circle => (circle.centre.y, circle.centre.x)).sorted() == [
+    (118_500, 45_000),
+    (118_500, 105_000),
+    (118_500, 165_000),
+    (178_500, 45_000),
+    (178_500, 105_000),
+  ]
+  expect cells(5, usual).map(cell => (cell.middle.y, cell.middle.x)).is_sorted()
+}
+
+test "cells may be 10 mm, and no less" {
+  setup = Setup { ..usual, paper: Paper { width: 60, height: 50 } }
+  expect cells(6, setup).size == 6
+  expect cells(7, setup) fails :small_cells
+  expect cells(6, Setup { ..setup, paper: Paper { width: 59, height: 50 } }) fails :small_cells
+}

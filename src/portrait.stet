@@ -49,12 +49,14 @@ fn tile_of(closed: ClosedOrbit, side: Size) -> Tile {
   tile
 }
 
+pub fn columns_for(count: Size) -> Size { (count - 1).isqrt() + 1 }
+
 // Lays orbits out in reading order, in a PNG that's this wide and at most as tall. A picture that's
 // too small to give each of them a pixel is widened.
 pub fn gallery(orbits: [ClosedOrbit], least_width: Size) -> List<u8> {
   require orbits.size > 0
 
-  columns = (orbits.size - 1).isqrt() + 1
+  columns = columns_for(orbits.size)
   (width, side) = (max(least_width, columns), max(least_width / columns, 1))
   tiles = parallel.map(orbits, closed => tile_of(closed, side))
   png.encode(width, orbits.size.ceil_div(columns) * side, (y, edit runs) => {
