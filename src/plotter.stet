@@ -86,6 +86,9 @@ fn check_circles(count: Int) {
 }
 
 fn states_of(closed: ClosedOrbit) -> List<State> {
+  claim if closed.is_true(closed.period) { result.size == closed.period }
+  claim every n, state in result { orbit.after(closed.tuning, closed.start, n) == state }
+
   var states = List<State>()
   _ = orbit.follow(closed.tuning, closed.start, closed.period, state => states.push(state))
   states
@@ -98,6 +101,9 @@ data Dot { pen: Pens, circle: Circle }
 
 // A dot for each state, with all their ink in the area.
 fn dots_of(closed: ClosedOrbit, area: Area, setup: Setup) -> List<Dot> {
+  claim if closed.is_true(closed.period) { result.size == closed.period }
+  claim every dot in result { dot.pen <= setup.pens and dot.circle.radius > 0 }
+
   lens = Lens(closed.tuning)
   (bounds, band) = portrait.measure(closed, lens)
   frame = bounds.fit(for_nib(area, setup), circle_radius)
@@ -111,9 +117,28 @@ fn dots_of(closed: ClosedOrbit, area: Area, setup: Setup) -> List<Dot> {
   })
 }
 
+proof fn one_more_pen(dots: [Dot], pen: Int) {
+  claim every circle: Circle {
+    dots.count(dot => dot.circle == circle and dot.pen < pen + 1)
+      == dots.count(dot => dot.circle == circle and dot.pen < pen)
+        + dots.filter(dot => dot.pen == pen).map(dot => dot.circle).count_of(circle)
+  }
+}
+
 fn layers_of(dots: [Dot], pens: Pens) -> List<Layer> {
+  claim every circle: Circle {
+    result.sum(layer => layer.times_drawn(circle))
+      == dots.count(dot => dot.circle == circle and dot.pen <= pens)
+  }
+
   var layers = List<Layer>()
-  for pen in 1..=pens {
+  for pen in 1..pens + 1 {
+    invariant every circle: Circle {
+      layers.sum(layer => layer.times_drawn(circle))
+        == dots.count(dot => dot.circle == circle and dot.pen < pen)
+    }
+
+    proof one_more_pen(dots, pen)
     circles = dots.filter(dot => dot.pen == pen).map(dot => dot.circle)
     if not circles.is_empty() {
       layers.push(Layer { pen, marks: :circles(tour.ordered(circles)) })

@@ -6,6 +6,10 @@ pub type Marks = stroke(corners: List<Spot>) | circles(List<Circle>)
 // All that one pen draws, in order.
 pub data Layer { pen: Pens, marks: Marks }
 
+pub spec fn Layer.times_drawn(self, circle: Circle) -> Int {
+  if @marks is :circles(circles) { circles.count_of(circle) } else { 0 }
+}
+
 // Each is dark enough to show on white.
 const colors: List<Text> = [
   "#b36b00", "#d62839", "#6a3fd1", "#00838f", "#1b4fb8", "#2e7d32", "#b5179e", "#222222",

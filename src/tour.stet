@@ -19,9 +19,11 @@ fn Patch.nearest_to(self, spot: Spot) -> Spot {
 
 // A tree is a slice of nodes. Its root is in the middle, with a smaller tree on each side.
 type Node {
-  circle: Circle,
-  turn: Size? = none,   // When the pen comes to it, once that's known.
-  left: Patch? = none,  // The smallest rectangle around the centres in its tree that have no turn.
+  centre: Spot,
+  index: Size,  // Of its circle.
+  is_visited: Bool = false,
+  // The smallest rectangle around the centres in its tree that aren't visited.
+  left: Patch? = none,
 }
 
 fn patch_of(tree: [Node]) -> Patch? {
@@ -30,8 +32,8 @@ fn patch_of(tree: [Node]) -> Patch? {
 
 fn update_root(edit tree: [Node]) {
   root = tree.size / 2
-  centre = tree[root].circle.centre
-  var left: Patch? = if tree[root].turn is none {
+  centre = tree[root].centre
+  var left: Patch? = if not tree[root].is_visited {
     Patch { low: centre, high: centre }
   } else {
     none
@@ -49,8 +51,7 @@ fn plant(edit tree: [Node], is_split_by_x: Bool) {
 
   root = tree.size / 2
   sorted.select_nth(edit tree, root, (a, b) => {
-    (one, other) = (a.circle.centre, b.circle.centre)
-    if is_split_by_x { one.x < other.x } else { one.y < other.y }
+    if is_split_by_x { a.centre.x < b.centre.x } else { a.centre.y < b.centre.y }
   })
 
   plant(edit tree[..root], not is_split_by_x)
@@ -58,14 +59,14 @@ fn plant(edit tree: [Node], is_split_by_x: Bool) {
   update_root(edit tree)
 }
 
-fn give_turn(edit tree: [Node], at: Int, turn: Size) {
+fn visit(edit tree: [Node], at: Int) {
   root = tree.size / 2
   if at < root {
-    give_turn(edit tree[..root], at, turn)
+    visit(edit tree[..root], at)
   } else if at > root {
-    give_turn(edit tree[root + 1..], at - root - 1, turn)
+    visit(edit tree[root + 1..], at - root - 1)
   } else {
-    tree[root].turn = turn
+    tree[root].is_visited = true
   }
 
   update_root(edit tree)
@@ -82,8 +83,8 @@ fn Search.gap_to(self, tree: [Node]) -> Int {
 // `first` is where this tree begins in the whole one.
 fn Search.look_in(edit self, tree: [Node], first: Int) {
   root = tree.size / 2
-  squared_distance = @from.squared_distance_to(tree[root].circle.centre)
-  if tree[root].turn is none and squared_distance < @squared_distance {
+  squared_distance = @from.squared_distance_to(tree[root].centre)
+  if not tree[root].is_visited and squared_distance < @squared_distance {
     @nearest = first + root
     @squared_distance = squared_distance
   }
@@ -95,18 +96,32 @@ fn Search.look_in(edit self, tree: [Node], first: Int) {
   }
 }
 
-// Starts nearest to the paper's top left corner, where a plotter rests.
-pub fn ordered(circles: [Circle]) -> List<Circle> {
-  var tree = circles.map(circle => Node { circle }), here = Spot { x: 0, y: 0 }
+// When the pen comes to each circle. It starts from the paper's top left corner.
+fn turns_of(circles: [Circle]) -> List<Int> {
+  var tree = List.filled_by(circles.size, index => Node { centre: circles[index].centre, index })
+  var turns = List.filled(circles.size, 0), here = Spot { x: 0, y: 0 }
   plant(edit tree, true)
   for turn in 0..tree.size {
     var search = Search { from: here }
     search.look_in(tree, 0)
     at = search.nearest else panic("a circle is left for each turn")
-    give_turn(edit tree, at, turn)
-    here = tree[at].circle.centre
+    visit(edit tree, at)
+    turns[tree[at].index] = turn
+    here = tree[at].centre
   }
 
-  tree.sort_by_int(node => node.turn else panic("each circle has had a turn"))
-  tree.map(node => node.circle)
+  turns
+}
+
+// The search only gives keys to sort by, so no slip in it could lose a circle or draw one twice.
+pub fn ordered(circles: [Circle]) -> List<Circle> {
+  claim is_permutation(result, circles)
+
+  turns = turns_of(circles)
+  var queue = List.filled_by(circles.size, index => (turns[index], circles[index]))
+  spec unsorted = queue
+  prove unsorted.map(pair => pair.1) == circles
+  queue.sort_by_int(pair => pair.0)
+  proof permutation_map(queue, unsorted, pair => pair.1)
+  queue.map(pair => pair.1)
 }
