@@ -117,6 +117,7 @@ fn dots_of(closed: ClosedOrbit, area: Area, setup: Setup) -> List<Dot> {
   })
 }
 
+// The dots of the pens up to this one are those of the earlier pens, and its own.
 proof fn one_more_pen(dots: [Dot], pen: Int) {
   claim every circle: Circle {
     dots.count(dot => dot.circle == circle and dot.pen < pen + 1)

@@ -165,6 +165,8 @@ pub fn survey<E>(
   loop {
     // The tally is right for the visited starts, and no closed orbit is partly visited.
     invariant visited.radius == radius and has_whole_orbits(visited, tuning, budget)
+
+    // The prover can find this one, but it's what the survey's answer rests on.
     invariant has_totals_so_far(tally, visited, tuning, budget), tally.has_true_examples(budget)
     invariant is_longest(tally.longest_period(), tuning, budget, s => visited.has_visited(s))
     invariant is_first_unresolved(

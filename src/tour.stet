@@ -23,27 +23,23 @@ type Node {
   index: Size,  // Of its circle.
   is_visited: Bool = false,
   // The smallest rectangle around the centres in its tree that aren't visited.
-  left: Patch? = none,
+  patch: Patch? = none,
 }
 
 fn patch_of(tree: [Node]) -> Patch? {
-  if tree.is_empty() { none } else { tree[tree.size / 2].left }
+  if tree.is_empty() { none } else { tree[tree.size / 2].patch }
 }
 
 fn update_root(edit tree: [Node]) {
   root = tree.size / 2
   centre = tree[root].centre
-  var left: Patch? = if not tree[root].is_visited {
-    Patch { low: centre, high: centre }
-  } else {
-    none
-  }
-
+  var whole: Patch? = none
+  if not tree[root].is_visited { whole = Patch { low: centre, high: centre } }
   for side in [patch_of(tree[..root]), patch_of(tree[root + 1..])] {
-    if side is some(patch) { left = patch.joined(left) }
+    if side is some(patch) { whole = patch.joined(whole) }
   }
 
-  tree[root].left = left
+  tree[root].patch = whole
 }
 
 fn plant(edit tree: [Node], is_split_by_x: Bool) {
@@ -119,9 +115,7 @@ pub fn ordered(circles: [Circle]) -> List<Circle> {
 
   turns = turns_of(circles)
   var queue = List.filled_by(circles.size, index => (turns[index], circles[index]))
-  spec unsorted = queue
-  prove unsorted.map(pair => pair.1) == circles
+  prove queue.map(pair => pair.1) == circles
   queue.sort_by_int(pair => pair.0)
-  proof permutation_map(queue, unsorted, pair => pair.1)
   queue.map(pair => pair.1)
 }
