@@ -1,7 +1,13 @@
 # Notes
 
 ## Open questions about the spec
-None. The owner has settled these:
+- What should happen when `--dot` would put ink in a margin? Its circles have to keep their places and
+  have just that diameter, and a drawing already reaches the margins, so rule 10 can't hold too. For
+  now such a plot is refused. So an `orbit`'s circles can shrink but not grow, a gallery's can grow a
+  little, and an orbit whose own are under 0.05 mm takes no `--dot`. The other way is to shrink the
+  drawing to make room, which would move its circles.
+
+The owner has settled these:
 - The bitmap is the means of tracing each closed orbit once, and needn't have a bit for every start.
   An orbit may be stepped again to score, confirm or draw it.
 - "A shifted copy" may be the sum or the difference of two.
@@ -20,6 +26,8 @@ None. The owner has settled these:
    it, and every state of a plotted orbit has exactly one circle.
 10. No ink falls outside a plot's margins.
 11. The same drawing and options give the same file, on any number of cores.
+12. In a plot saved with `--dot`, every circle has exactly the diameter that I asked for, and the
+    place, pen and order that it has without `--dot`.
 
 ## Other rules
 - Shifts round down, so an orbit's centre is usually off the origin, and far off for a large shift.
@@ -57,10 +65,14 @@ None. The owner has settled these:
   spans of time, so one may take over partway along such a line.
 - A figure that never moves gives each pen a stroke of no length at the centre.
 - A reported length is that of the stroke in the file, and has no commas.
-- A circle's radius is 0.4 of a state, and at least 0.001 mm.
+- Without `--dot`, a circle's radius is 0.4 of a state, and at least 0.001 mm. An ornament is fitted to
+  its paper or its cell with those circles, whatever `--dot` is.
 - Pens share the PNG's whole range of colors, which is at least one state wide. So a thinner ring
   leaves the outer pens out. A pen that draws nothing has no layer and no line in the report.
 - A plotted gallery has the PNG's columns, in square cells. Each ornament's ink takes nine tenths of
-  its cell's side, even if it's the only one, and it has its own bands.
+  its cell's side, even if it's the only one, and it has its own bands. With `--dot`, its ink may take
+  less or more, and may reach into the next cell.
 - A plot of over 1,000,000 circles, or with cells under 10 mm, is refused after the usual text. That
   exits with 1, and leaves any file as it was. If both apply, the message is about the circles.
+- A `--dot` that would put ink in a margin is refused in the same way, if neither of those applies. The
+  message gives the largest that fits, or says that none does.
