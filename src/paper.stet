@@ -4,6 +4,7 @@ pub type Millimetres = Int where 20 <= it <= 2000
 pub type Margin = Int where it >= 0
 pub type Hundredths = Decimal(2)
 pub type Nib = Hundredths where 0.05 <= it <= 5
+pub type Diameter = Hundredths where 0.05 <= it <= 10
 pub type Pens = Int where 1 <= it <= 8
 
 pub data Paper { width: Millimetres, height: Millimetres }
@@ -46,7 +47,13 @@ pub fn Paper.has_room(self, margin: Margin) -> Bool {
   margin <= (min(@width, @height) - 10) / 2
 }
 
-pub data Setup { paper: Paper, margin: Margin, nib: Nib, pens: Pens } where paper.has_room(margin)
+pub data Setup {
+  paper: Paper,
+  margin: Margin,
+  nib: Nib,
+  pens: Pens,
+  dot: Diameter? = none,  // Of every circle. If it's none, a circle's size follows its ornament's.
+} where paper.has_room(margin)
 
 pub fn Setup.nib_microns(self) -> Int { 10 * @nib.units }
 
@@ -55,4 +62,20 @@ pub fn Setup.holds(self, centre: Spot, radius: Microns) -> Bool {
   clearance = microns_per_mm * @margin + @nib_microns() / 2 + radius
   clearance <= centre.x <= microns_per_mm * @paper.width - clearance
     and clearance <= centre.y <= microns_per_mm * @paper.height - clearance
+}
+
+// The radius of the largest circle around a centre whose ink is inside the margins.
+pub fn Setup.room_around(self, centre: Spot) -> Int {
+  across = min(centre.x, microns_per_mm * @paper.width - centre.x)
+  down = min(centre.y, microns_per_mm * @paper.height - centre.y)
+  min(across, down) - microns_per_mm * @margin - @nib_microns() / 2
+}
+
+pub fn radius_of(diameter: Diameter) -> Microns { 5 * diameter.units }
+
+// The largest diameter whose radius is at most this. It's none if even the least is too large.
+pub fn diameter_within(radius: Int) -> Diameter? {
+  require radius <= radius_of(10)
+
+  Diameter.of(Hundredths.units(radius / 5))
 }

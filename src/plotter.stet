@@ -3,7 +3,7 @@ import ./canvas { Area, Bounds, Point }
 import ./lens { Lens }
 import ./orbit
 import ./oscillator { State }
-import ./paper { Circle, Microns, Pens, Setup, Spot, microns_per_mm }
+import ./paper { Circle, Diameter, Microns, Pens, Setup, Spot, microns_per_mm }
 import ./pen { Figure }
 import ./plot { each_line, point_of }
 import ./portrait
@@ -70,13 +70,16 @@ const most_circles = 1_000_000
 const least_cell_mm = 10
 const circle_radius = 0.4  // In states. It's two thirds of a portrait's dot.
 
-pub type Refusal = too_many_circles(Int) | small_cells
+pub type Refusal = too_many_circles(Int) | small_cells | large_dot(largest: Diameter?)
 
 pub Refusal is Shown {
   fn text(self) -> LogLine {
     match self {
       :too_many_circles(count) => "the plot would have {count} circles, and may have {most_circles}"
       :small_cells => "the gallery's cells would be under {least_cell_mm} mm: use a larger --paper or a lower --top"
+      :large_dot(some(largest)) =>
+        "--dot would put ink in a margin: the largest that fits is {largest}"
+      :large_dot(none) => "any --dot would put ink in a margin: leave it out"
     }
   }
 }
@@ -99,7 +102,8 @@ fn pen_for(shade: F64, pens: Pens) -> Pens { (shade * F64(pens)).to_int_clamped(
 
 data Dot { pen: Pens, circle: Circle }
 
-// A dot for each state, with all their ink in the area.
+// A dot for each state. They're placed so that circles of the ornament's own size would have all
+// their ink in the area, and choosing another size doesn't move them.
 fn dots_of(closed: ClosedOrbit, area: Area, setup: Setup) -> List<Dot> {
   claim if closed.is_true(closed.period) { result.size == closed.period }
   claim every dot in result { dot.pen <= setup.pens and dot.circle.radius > 0 }
@@ -107,7 +111,8 @@ fn dots_of(closed: ClosedOrbit, area: Area, setup: Setup) -> List<Dot> {
   lens = Lens(closed.tuning)
   (bounds, band) = portrait.measure(closed, lens)
   frame = bounds.fit(for_nib(area, setup), circle_radius)
-  radius = max(rounded(circle_radius * frame.scale), 1)  // A plotter would skip a radius of 0.
+  own_radius = max(rounded(circle_radius * frame.scale), 1)  // A plotter would skip a radius of 0.
+  radius = if setup.dot is some(diameter) { paper.radius_of(diameter) } else { own_radius }
   states_of(closed).map(state => {
     point = lens.view(state)
     Dot {
@@ -115,6 +120,13 @@ fn dots_of(closed: ClosedOrbit, area: Area, setup: Setup) -> List<Dot> {
       circle: Circle { centre: spot_of(frame.place(point)), radius },
     }
   })
+}
+
+// Circles of a chosen size can't move or shrink, so they're refused if they would cross a margin.
+fn check_margins(dots: [Dot], setup: Setup) {
+  diameter = setup.dot else return
+  room = dots.map(dot => setup.room_around(dot.circle.centre)).min() else return
+  if paper.radius_of(diameter) > room { fail Refusal.large_dot(paper.diameter_within(room)) }
 }
 
 // The dots of the pens up to this one are those of the earlier pens, and its own.
@@ -151,7 +163,9 @@ fn layers_of(dots: [Dot], pens: Pens) -> List<Layer> {
 
 pub fn orbit_layers(closed: ClosedOrbit, setup: Setup) -> List<Layer> {
   check_circles(closed.period)
-  layers_of(dots_of(closed, inside_margins(setup), setup), setup.pens)
+  dots = dots_of(closed, inside_margins(setup), setup)
+  check_margins(dots, setup)
+  layers_of(dots, setup.pens)
 }
 
 const filled_share = 0.9  // Of a cell's side.
@@ -182,5 +196,6 @@ pub fn gallery_layers(orbits: [ClosedOrbit], setup: Setup) -> List<Layer> {
   check_circles(orbits.sum(closed => closed.period))
   var dots = List<Dot>()
   for index, cell in cells(orbits.size, setup) { dots.append(dots_of(orbits[index], cell, setup)) }
+  check_margins(dots, setup)
   layers_of(dots, setup.pens)
 }

@@ -104,11 +104,44 @@ test "a lone state fills the margins" {
     == [Layer { pen: 1, marks: :circles([ring]) }]
 }
 
+// The same circles, with the same pens and in the same order, at another size.
+fn resized(layers: [Layer], diameter: Diameter) -> List<Layer> {
+  radius = rounded(1000.0 * F64(diameter) / 2.0)
+  layers.map(layer => Layer {
+    pen: layer.pen,
+    marks: :circles(circles(layer).map(circle => Circle { ..circle, radius })),
+  })
+}
+
 test "any small orbit is inside any margins" (shifts: (u8, u8), x: i8, y: i8, setup: Setup) {
   closed = closed_orbit("{shifts.0 % 4},{shifts.1 % 4}", x, y)
-  drawn = orbit_layers(closed, setup).flat_map(circles)
+  layers = orbit_layers(closed, Setup { ..setup, dot: none })
+  drawn = layers.flat_map(circles)
   expect drawn.size == closed.period
   expect drawn.all(circle => circle.radius > 0 and setup.holds(circle.centre, circle.radius))
+
+  diameter = setup.dot else return
+  wanted = resized(layers, diameter)
+  if wanted.flat_map(circles).all(circle => setup.holds(circle.centre, circle.radius)) {
+    expect orbit_layers(closed, setup) == wanted
+  } else {
+    expect orbit_layers(closed, setup) fails :large_dot(_)
+  }
+}
+
+test "a dot's ink may touch a margin, but not cross it" {
+  lone = closed_orbit("31,31", 5, 5)
+  sheet = each(Paper { width: 20, height: 99 }, Paper { width: 99, height: 20 })
+  setup = Setup { paper: sheet, margin: 5, nib: 1, pens: 1, dot: 9 }
+  expect orbit_layers(lone, setup).flat_map(circles) is [Circle { radius: 4500, .. }]
+  expect orbit_layers(lone, Setup { ..setup, dot: 9.01 }) fails :large_dot(some(9))
+}
+
+test "no dot is small enough for a huge hexagon" {
+  expect orbit_layers(closed_orbit("0,0", 2_000_000_000, 0), Setup {
+    ..usual,
+    dot: 0.05,
+  }) fails :large_dot(none)
 }
 
 test "the circles of a huge hexagon have a radius, and stay inside the margins" {
@@ -133,6 +166,17 @@ test "a gallery's grid is centred, and in reading order" {
     (178_500, 105_000),
   ]
   expect cells(5, usual).map(cell => (cell.middle.y, cell.middle.x)).is_sorted()
+}
+
+test "a dot changes nothing in a gallery but the size of every circle" {
+  orbits = [closed_orbit("0-3,1-4", -8, -8), closed_orbit("0,0", 5, 0), closed_orbit("2,2", 0, 0)]
+  setup = Setup { ..usual, pens: 3 }
+  diameter: Diameter = each(0.05, 0.61, 10)  // The last is larger than the first ornament's own.
+  expect gallery_layers(orbits, Setup { ..setup, dot: diameter })
+    == resized(gallery_layers(orbits, setup), diameter)
+
+  cramped = Setup { ..setup, paper: Paper { width: 100, height: 100 }, dot: 10 }
+  expect gallery_layers(orbits, cramped) fails :large_dot(some(_))
 }
 
 test "cells may be 10 mm, and no less" {
