@@ -7,7 +7,7 @@ import ./invent
 import ./orbit { Budget, default_budget }
 import ./oscillator { State, Tuning }
 import ./palette
-import ./paper { Margin, Nib, Paper, Pens, Setup }
+import ./paper { Diameter, Margin, Nib, Paper, Pens, Setup }
 import ./pen { Figure, HalfLife, Turns }
 import ./pendulum { Pendulum }
 import ./plot
@@ -49,6 +49,7 @@ data HuntOptions {
   top: Size = 9,                    // how many ornaments to show
   out: cli.File?,                   // save them together as a PNG, or a plot if FILE ends in .svg
   size: Side?,                      // the picture's width
+  dot: Diameter?,                   // the diameter of every circle in a plot
 }
 
 data OrbitOptions {
@@ -56,6 +57,7 @@ data OrbitOptions {
   budget: Budget = default_budget,  // give up after this many steps
   out: cli.File?,                   // save a PNG, or a plot if FILE ends in .svg
   size: Side?,                      // the picture's width and height
+  dot: Diameter?,                   // the diameter of every circle in a plot
 }
 
 data StepOptions {
@@ -86,11 +88,15 @@ HuntOptions is cli.Cli {
   radius as "-r --radius N",
   budget as "-b --budget STEPS",
   top as "-n --top N",
-  out as "-o --out FILE"
+  out as "-o --out FILE",
+  dot as "--dot MM"
 }
 
 OrbitOptions is cli.Cli {
-  shifts as "-s --shifts A,B", budget as "-b --budget STEPS", out as "-o --out FILE"
+  shifts as "-s --shifts A,B",
+  budget as "-b --budget STEPS",
+  out as "-o --out FILE",
+  dot as "--dot MM"
 }
 
 StepOptions is cli.Cli { shifts as "-s --shifts A,B", count as "-n --count N" }
@@ -102,12 +108,13 @@ PlotOptions is cli.Cli {
 fn refuse(message: LogLine) -> never { fail cli.invalid("harmonograph", message) }
 
 // Returns none if the output isn't an SVG.
-fn PlotOptions.setup(self, out: cli.File?, size: Side?) -> Setup? {
+fn PlotOptions.setup(self, out: cli.File?, size: Side?, dot: Diameter?) -> Setup? {
   if not (out is some(file) and file.text().lower_ascii().ends_with(".svg")) {
     if @paper is not none { refuse("--paper needs -o FILE.svg") }
     if @margin is not none { refuse("--margin needs -o FILE.svg") }
     if @nib is not none { refuse("--nib needs -o FILE.svg") }
     if @pens is not none { refuse("--pens needs -o FILE.svg") }
+    if dot is not none { refuse("--dot needs -o FILE.svg") }
     return none
   }
 
@@ -117,7 +124,7 @@ fn PlotOptions.setup(self, out: cli.File?, size: Side?) -> Setup? {
 
   (sheet, margin) = (@paper else paper.a4, @margin else 15)
   if not sheet.has_room(margin) { refuse("--margin has to leave 10 mm of the paper each way") }
-  Setup { paper: sheet, margin, nib: @nib else 0.3, pens: @pens else 1 }
+  Setup { paper: sheet, margin, nib: @nib else 0.3, pens: @pens else 1, dot }
 }
 
 type LeftRange { steps: Int }
@@ -220,10 +227,11 @@ fn run_step(start: State, options: StepOptions) {
 
 fn run(command: Command) {
   match command {
-    :draw(options, plotting) => run_draw(options, plotting.setup(options.out, options.size))
-    :hunt(options, plotting) => run_hunt(options, plotting.setup(options.out, options.size))
+    :draw(options, plotting) => run_draw(options, plotting.setup(options.out, options.size, none))
+    :hunt(options, plotting) =>
+      run_hunt(options, plotting.setup(options.out, options.size, options.dot))
     :orbit(x, y, options, plotting) =>
-      run_orbit(State { x, y }, options, plotting.setup(options.out, options.size))
+      run_orbit(State { x, y }, options, plotting.setup(options.out, options.size, options.dot))
     :step(x, y, options) => run_step(State { x, y }, options)
   }
 }

@@ -211,11 +211,18 @@ test "a wrong option for a plot is named, before anything is printed or saved" w
     ("--nib 0.305 -o a.svg", "--nib"),
     ("--pens 0 -o a.svg", "--pens"),
     ("--pens 9 -o a.svg", "--pens"),
+    ("--dot 0.04 -o a.svg", "--dot"),
+    ("--dot 10.01 -o a.svg", "--dot"),
+    ("--dot 0.125 -o a.svg", "--dot"),
+    ("--dot -1 -o a.svg", "--dot"),
+    ("--dot big -o a.svg", "--dot"),
     ("--size 100 -o a.svg", "--size"),
     ("--paper a4", "--paper"),
     ("--margin 15 -o a.png", "--margin"),
     ("--nib 0.3", "--nib"),
     ("--pens 1 -o a.png", "--pens"),
+    ("--dot 0.2", "--dot"),
+    ("--dot 0.2 -o a.png", "--dot"),
   )
   with_tool(() => {
     write_file("a.svg", "old")
@@ -273,6 +280,9 @@ test "hunt plots a gallery, unless there is nothing to show" with scenarios {
     expect run_command("hunt -s 0-3,1-4 -r 8 -n 3 --pens 2 -o gallery.svg")
       == CommandResult { stdout: report }
     expect saved_plot("gallery.svg").count("<circle") == 2752
+    expect run_command("hunt -s 0-3,1-4 -r 8 -n 3 --pens 2 --dot 0.05 -o gallery.svg")
+      == CommandResult { stdout: report }
+    expect saved_plot("gallery.svg").count(` r="0.025"`) == 2752
     expect run_command("hunt -s 1,2 -r 6 -n 0 -o b.svg") == run_command("hunt -s 1,2 -r 6 -n 0")
     expect read_file("b.svg") is none
   })
@@ -288,6 +298,52 @@ test "a gallery that's refused still has the usual text, and leaves the file alo
     outcome = run_command("hunt {search} {options} -o a.svg")
     expect outcome.exit_code == 1 and outcome.stderr.contains(word)
     expect outcome.stdout == run_command("hunt {search} --size 8 -o a.png").stdout
+    expect read_file("a.svg") == "old"
+  })
+}
+
+test "--dot sets the diameter of an orbit's circles, whatever the nib" with scenarios {
+  with_tool(() => {
+    expect run_command("orbit -32 -32 -s 0-3,1-4 --nib 0.5 --dot 0.6 --pens 3 -o snowflake.svg")
+      == CommandResult {
+        stdout: "period 2106\npen 1: 774 circles\npen 2: 700 circles\npen 3: 632 circles\n",
+      }
+
+    expect saved_plot("snowflake.svg").count(` r="0.300"`) == 2106
+    expect run_command("orbit 0 0 -s 2,2 --dot 10 -o point.svg")
+      == CommandResult { stdout: "period 1\npen 1: 1 circle\n" }
+    expect saved_plot("point.svg").contains(`<circle cx="105.000" cy="148.500" r="5.000"/>`)
+    expect run_command("orbit -32 -32 -s 0-3,1-4 -b 2105 --dot 0.6 -o short.svg")
+      == CommandResult { stdout: "unresolved: no return within 2,105 steps\n" }
+    expect read_file("short.svg") is none
+  })
+}
+
+test "only orbit and hunt have --dot" with scenarios {
+  with_tool(() => {
+    outcome = run_command("draw --seed 15 --dot 0.6 -o flower.svg")
+    expect outcome.exit_code == 2 and outcome.stdout == "" and outcome.stderr.contains("--dot")
+    expect read_file("flower.svg") is none
+    expect not drawn("draw --help").contains("--dot")
+    expect drawn("orbit --help").contains("--dot MM") and drawn("hunt --help").contains("--dot MM")
+  })
+}
+
+test "a --dot that would cross a margin is refused, and leaves the file alone" with scenarios {
+  too_large = "--dot would put ink in a margin: the largest that fits is"
+  (command, options, message): (Str, Str, Text) = each(
+    ("orbit -32 -32 -s 0-3,1-4", "--dot 1.21", "{too_large} 1.20"),
+    ("hunt -s 0-3,1-4 -r 8 -n 3", "--dot 10 --paper 100x100", "{too_large} 3.70"),
+    ("orbit 9000 0 -s 0,0", "--dot 0.05", "any --dot would put ink in a margin: leave it out"),
+  )
+  with_tool(() => {
+    write_file("a.svg", "old")
+    expect run_command("{command} {options} -o a.svg") == CommandResult {
+      exit_code: 1,
+      stdout: run_command("{command} --size 8 -o a.png").stdout,
+      stderr: "harmonograph: {message}\n",
+    }
+
     expect read_file("a.svg") == "old"
   })
 }
