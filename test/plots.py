@@ -1,6 +1,7 @@
 #!/usr/bin/env python3
 """Reads the built program's plots back with an XML parser, and compares their circles with a model
-that shares none of its code. Then makes the largest plots, on one core and on all."""
+that shares none of its code, and with those of the same plot with --dot. Then makes the largest
+plots, on one core and on all."""
 import collections
 import math
 import os
@@ -65,9 +66,28 @@ def circles_in(points, middle, room, nib, pens):
         yield pen, (*at, 0.4 * scale)
 
 
+def check_dots(arguments, report, file, width, height, clearance):
+    """--dot changes only the radii of this plot, and is refused just if ink would cross a margin."""
+    centres = [(float(x), float(y)) for x, y in re.findall(rb'cx="(.*?)" cy="(.*?)"', file)]
+    room = min(min(x, y, width - x, height - y) for x, y in centres) - clearance
+    largest = math.floor(200 * room + 1e-6)  # Diameters are in hundredths.
+    for dot in (one for one in {5, 61, largest, largest + 1, 1000} if 5 <= one <= 1000):
+        command = f"{arguments} --dot {dot / 100}"
+        try:
+            outcome = run(command)
+        except subprocess.CalledProcessError as refusal:
+            advice = f"fits is {largest / 100:.2f}\n" if largest >= 5 else "leave it out\n"
+            assert dot > largest and refusal.returncode == 1, command
+            assert refusal.stderr.endswith(advice), command
+        else:
+            resized = re.sub(rb' r=".*?"', b' r="%.3f"' % (dot / 200), file)
+            assert dot <= largest and outcome == (report, resized), command
+
+
 def check_ornaments(command, width, height, margin, nib, pens):
     options = f"--paper {width}x{height} --margin {margin} --nib {nib} --pens {pens}"
     report, file = run(f"{command} {options}")
+    check_dots(f"{command} {options}", report, file, width, height, margin + nib / 2)
     room = width - 2 * margin, height - 2 * margin
     is_gallery = command.startswith("hunt")
     named = re.findall(r"(?:^|\d: )orbit (\S+) (\S+) -s (\S+)", report if is_gallery else command)
@@ -119,6 +139,7 @@ for command in [
 for command, layer_count in [
     ("orbit 129003 0 -s 15,15 --paper 20x20 --margin 5", 1),  # 649,154 circles, many on one spot.
     ("hunt -r 200 -n 1200 --paper 2000x2000 --pens 8", 8),  # 975,143 circles.
+    ("hunt -r 200 -n 1200 --paper 2000x2000 --pens 8 --dot 5", 8),
     ("draw ccw:100 x:77.7 -t 10 --undamped --paper 2000x2000 --pens 8", 8),
 ]:
     report, file = run(command)
