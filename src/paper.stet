@@ -66,6 +66,8 @@ pub fn Setup.holds(self, centre: Spot, radius: Microns) -> Bool {
 
 // The radius of the largest circle around a centre whose ink is inside the margins.
 pub fn Setup.room_around(self, centre: Spot) -> Int {
+  claim every radius: Microns { @holds(centre, radius) == (radius <= result) }
+
   across = min(centre.x, microns_per_mm * @paper.width - centre.x)
   down = min(centre.y, microns_per_mm * @paper.height - centre.y)
   min(across, down) - microns_per_mm * @margin - @nib_microns() / 2
@@ -76,6 +78,15 @@ pub fn radius_of(diameter: Diameter) -> Microns { 5 * diameter.units }
 // The largest diameter whose radius is at most this. It's none if even the least is too large.
 pub fn diameter_within(radius: Int) -> Diameter? {
   require radius <= radius_of(10)
+  claim every diameter: Diameter {
+    (radius_of(diameter) <= radius) == (result is some(largest) and diameter <= largest)
+  }
 
   Diameter.of(Hundredths.units(radius / 5))
+}
+
+// A circle is as wide as was asked, and its ink is inside the margins. A hundredth is 10 microns.
+pub spec fn Setup.is_as_asked(self, circle: Circle) -> Bool {
+  diameter = @dot else return true
+  2 * circle.radius == 10 * diameter.units and @holds(circle.centre, circle.radius)
 }

@@ -102,11 +102,17 @@ fn pen_for(shade: F64, pens: Pens) -> Pens { (shade * F64(pens)).to_int_clamped(
 
 data Dot { pen: Pens, circle: Circle }
 
+spec fn have_chosen_size(dots: [Dot], setup: Setup) -> Bool {
+  diameter = setup.dot else return true
+  every dot in dots { dot.circle.radius == paper.radius_of(diameter) }
+}
+
 // A dot for each state. They're placed so that circles of the ornament's own size would have all
 // their ink in the area, and choosing another size doesn't move them.
 fn dots_of(closed: ClosedOrbit, area: Area, setup: Setup) -> List<Dot> {
   claim if closed.is_true(closed.period) { result.size == closed.period }
   claim every dot in result { dot.pen <= setup.pens and dot.circle.radius > 0 }
+  claim have_chosen_size(result, setup)
 
   lens = Lens(closed.tuning)
   (bounds, band) = portrait.measure(closed, lens)
@@ -124,6 +130,9 @@ fn dots_of(closed: ClosedOrbit, area: Area, setup: Setup) -> List<Dot> {
 
 // Circles of a chosen size can't move or shrink, so they're refused if they would cross a margin.
 fn check_margins(dots: [Dot], setup: Setup) {
+  proved require have_chosen_size(dots, setup)
+  claim succeeds == every dot in dots { setup.is_as_asked(dot.circle) }
+
   diameter = setup.dot else return
   room = dots.map(dot => setup.room_around(dot.circle.centre)).min() else return
   if paper.radius_of(diameter) > room { fail Refusal.large_dot(paper.diameter_within(room)) }
@@ -161,7 +170,15 @@ fn layers_of(dots: [Dot], pens: Pens) -> List<Layer> {
   layers
 }
 
+pub spec fn are_as_asked(layers: [Layer], setup: Setup) -> Bool {
+  every circle: Circle {
+    if layers.sum(layer => layer.times_drawn(circle)) > 0 { setup.is_as_asked(circle) }
+  }
+}
+
 pub fn orbit_layers(closed: ClosedOrbit, setup: Setup) -> List<Layer> {
+  claim if succeeds { are_as_asked(result, setup) }
+
   check_circles(closed.period)
   dots = dots_of(closed, inside_margins(setup), setup)
   check_margins(dots, setup)
@@ -192,6 +209,7 @@ fn cells(count: Size, setup: Setup) -> List<Area> {
 
 pub fn gallery_layers(orbits: [ClosedOrbit], setup: Setup) -> List<Layer> {
   require orbits.size > 0
+  claim if succeeds { are_as_asked(result, setup) }
 
   check_circles(orbits.sum(closed => closed.period))
   var dots = List<Dot>()
