@@ -28,6 +28,7 @@ The owner has settled these:
 11. The same drawing and options give the same file, on any number of cores.
 12. In a plot saved with `--dot`, every circle has exactly the diameter that I asked for, and the
     place, pen and order that it has without `--dot`.
+13. A budget larger than any of its orbits needs never turns a hunt of seconds into one of minutes.
 
 ## Other rules
 - Shifts round down, so an orbit's centre is usually off the origin, and far off for a large shift.

@@ -14,6 +14,7 @@ data Case {
   budget: Int = 1_000_000,
   top: Size = 25,
   rings: Size = 8,
+  patience: Size = tracer.usual_patience,
   may_decline: Bool = false,
 }
 
@@ -27,11 +28,14 @@ fn fixed_cases() -> List<Case> {
     Case { tuning: tuned("0,21"), radius: 16, budget: 9_000_000 },  // Scored from a part of each.
     Case { tuning: tuned("0+1,0+2"), radius: 1100, budget: 50_000_000 },  // A period of 42 million.
     Case { tuning: tuned("10,12"), radius: 1500 },  // Most starts never move.
+    // Its strip has orbits that miss the window, and wander for billions of steps.
+    Case { tuning: tuned("6+21,0+8"), radius: 512, budget: Int.max_value() },
   ]
 
   large + hunt.catalog().flat_map(tuning => [
     Case { tuning, radius: 32, top: 1, rings: 1 },
     Case { tuning, radius: 1024, top: 1, rings: 1 },
+    Case { tuning, radius: 300, patience: 0 },
   ])
 }
 
@@ -62,7 +66,7 @@ fn drawn_case(edit rng: Rng) -> Case {
 type Outcome = same | declined | different
 
 fn outcome_of(case: Case) -> Outcome {
-  plan = Plan(case.tuning, case.radius, case.budget)
+  plan = Plan(case.tuning, case.radius, case.budget, patience: case.patience)
   (tally, best) = sweep.sweep(plan, case.top, case.rings) else return :declined
   var swept = Findings { tunings: 1, tally, best }
   surveyed = hunt.survey_one(case.tuning, case.radius, case.budget, case.top)
@@ -82,6 +86,11 @@ fn main() -> u8 {
   (seed, count) = if numbers is [first, second] { (first, second) } else { (1, 400) }
   var rng = random.new(u64(seed)), cases = if numbers.is_empty() { fixed_cases() } else { [] }
   for _ in 0..count { cases.push(drawn_case(edit rng)) }
+
+  // Few lanes are paused at the usual patience.
+  for _ in 0..count / 4 {
+    cases.push(Case { ..drawn_case(edit rng), patience: rng.below(5000) })
+  }
 
   outcomes = parallel.map(cases, case => outcome_of(case))
   var faults = 0

@@ -27,6 +27,8 @@ pub type Marks {
   row: Small = 0,
   slab: Small = 0,
   has_found: Bool = false,  // In this time round the row.
+
+  given: List<State> = [],  // Starts outside the section, which are taken last.
 }
 
 // The squared radius where a ring begins, if the section's edge is at 1. A ring's steps grow with
@@ -84,13 +86,16 @@ inline fn word_range(rough: RoughLens, x: i32, y: i32) -> (F32, F32) {
   (if first < last { first } else { last }, if first < last { last } else { first })
 }
 
-pub fn Marks.new(section: Section, lens: Lens, ring: Ring) -> Marks {
+fn unvisited(section: Section) -> Marks {
   (height, slabs) = (section.height(), section.width.ceil_div(64))
-  if ring.count == 1 {
-    words = List.filled(height * slabs, u64(0))
-    return Marks { height, first_slab: 0, slabs, words, is_shared: false, slab: slabs }
-  }
+  words = List.filled(height * slabs, u64(0))
+  Marks { height, first_slab: 0, slabs, words, is_shared: false, slab: slabs }
+}
 
+pub fn Marks.new(section: Section, lens: Lens, ring: Ring) -> Marks {
+  if ring.count == 1 { return unvisited(section) }
+
+  (height, slabs) = (section.height(), section.width.ceil_div(64))
   rough = RoughLens(lens, 1.0 / max(section.outer_radius(lens), 1.0))
   var slab = List.filled(height, u64(0)), words = List<u64>(), first_slab = 0
   for index in 0..slabs {
@@ -102,6 +107,16 @@ pub fn Marks.new(section: Section, lens: Lens, ring: Ring) -> Marks {
 
   kept = words.size / height
   Marks { height, first_slab, slabs: kept, words, is_shared: true, slab: kept }
+}
+
+// For traces that start only from the given states, and end at any of `visited`.
+pub fn Marks.resuming(section: Section, take given: List<State>, visited: [State]) -> Marks {
+  var marks = Marks { ..unvisited(section), row: section.height(), given }
+  for state in visited {
+    _ = marks.visit(u32(state.x - section.left), u32(state.y - section.bottom))
+  }
+
+  marks
 }
 
 // Marks a state, and returns whether it was unvisited.
@@ -131,5 +146,5 @@ pub inline fn Marks.visit_next(edit self, section: Section) -> State? {
     (@slab, @has_found) = (@slabs, false)
   }
 
-  none
+  @given.pop()
 }

@@ -1,6 +1,7 @@
 // The fast survey. It gives the same tally and ornaments as src/survey does, from traces that run
 // side by side.
 import parallel
+import ./census
 import ./judge { Judge }
 import ./lanes { Word }
 import ./marks { Ring }
@@ -79,6 +80,27 @@ fn Sweep.is_ragged(self) -> Bool {
   stops > most_ragged_stops and @open.sum(one => one.steps) < least_smooth_piece * stops
 }
 
+// Finishes the paused traces whose orbits are known to pass through the window, and drops the rest.
+// If one of those is on such an orbit after all, a resumed trace goes over it again.
+fn Sweep.resume<T: Word>(edit self, plan: Plan) {
+  if not @open.any(one => one.is_paused()) { return }
+  @open.retain(one => meets_window(plan, one))
+  @open.append(tracer.resume<T>(plan, @open))
+  @join(plan)
+}
+
+// A trace also answers for the states that are up to a lag before it.
+fn meets_window(plan: Plan, one: Trace) -> Bool {
+  if one.inside > 0 { return true }
+  var state = one.start
+  for _ in 0..plan.section.lag {
+    state = plan.tuning.step_back(state) else fail TooFar {}
+    if census.rank_of(state, plan.radius) is not none { return true }
+  }
+
+  false
+}
+
 fn sweep_ring<T: Word>(plan: Plan, top: Size, ring: Ring) -> Sweep {
   var found = Sweep(top)
   tracer.trace_ring<T>(plan, ring, (take one) => {
@@ -110,6 +132,7 @@ fn sweep_with<T: Word>(plan: Plan, top: Size, rings: Size) -> (Tally, List<Ornam
   }
 
   all.join(plan)
+  all.resume<T>(plan)
   all.tally.add(unresolved.tally<T>(plan, all.open))
   (all.tally, all.judge.finish(plan))
 }

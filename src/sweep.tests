@@ -6,12 +6,16 @@ type SmallRadius = Int where 0 <= it <= 40
 type SmallBudget = Int where 1 <= it <= 600
 type Rings = Int where 1 <= it <= 4
 
-fn check_against_survey(tuning: Tuning, radius: Int, budget: Int, rings: Size) -> Tally? {
+fn check_plan(plan: Plan, rings: Size) -> Tally? {
   top = 3 * rings - 2
-  (tally, best) = try sweep(Plan(tuning, radius, budget, tick: 32), top, rings)
+  (tally, best) = try sweep(plan, top, rings)
   expect comparable(hunt.Findings { tunings: 1, tally, best })
-    == comparable(hunt.survey_one(tuning, radius, budget, top))
+    == comparable(hunt.survey_one(plan.tuning, plan.radius, plan.budget, top))
   tally
+}
+
+fn check_against_survey(tuning: Tuning, radius: Int, budget: Int, rings: Size) -> Tally? {
+  check_plan(Plan(tuning, radius, budget, tick: 32), rings)
 }
 
 test "a sweep of the catalog matches the survey" (
@@ -42,6 +46,24 @@ test "with a large budget, every orbit through the window is counted once" {
   tuning = tuned(each("0,0", "0+2,1-5", "0+1,2", "2,0+1", "5,4", "7,0"))
   tally = check_against_survey(tuning, 36, Int.max_value(), each(1, 3))
   expect tally is some(Tally { unresolved_starts: 0, .. })
+}
+
+test "pausing lanes changes no answer" (
+  index: u8,
+  budget: SmallBudget,
+  patience: u8,
+  rings: Rings,
+) {
+  plan = Plan(hunt.catalog()[index % 253], 30, 10 * budget, tick: 16, patience: patience)
+  expect check_plan(plan, rings) is not none
+}
+
+test "paused traces are finished if their orbits meet the window, and dropped if not" {
+  plan = Plan(tuned(each("0+1,0+2", "3+4,0+1")), 36, each(700, 100_000), tick: 16, patience: 0)
+  paused = sweep_ring<i32>(plan, 1, Ring { index: 0, count: 1 }).open.filter(one => one.is_paused())
+  expect paused.any(one => meets_window(plan, one))
+    and not paused.all(one => meets_window(plan, one))
+  expect check_plan(plan, each(1, 3)) is not none
 }
 
 test "places that are left go to the first orbit of each period, common or rare" {

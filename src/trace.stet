@@ -21,6 +21,10 @@ pub data Trace {
 
 pub fn Trace.is_closed(self) -> Bool { @end == @start }
 
+// Only for when all of a sweep's traces are joined, since until then it may end where another
+// starts.
+pub fn Trace.is_paused(self) -> Bool { @end is not none and not @is_closed() }
+
 pub fn Trace.add_pieces(self, edit pieces: List<Piece>) {
   var last = Stop { state: @start, after: 0 }
   for stop in @stops {

@@ -3,6 +3,9 @@
 // Each lane starts from an unvisited state, and marks the section's states as it passes them. It
 // stops at one that's marked already. Orbits never merge, so that's where a trace began: this one,
 // or another on the same orbit. The traces thus cover each orbit once, end to end.
+//
+// A strip also has states whose orbits miss the window, and those may wander for any number of
+// steps. So a lane that's long away from a strip is paused, and only resumed if its orbit matters.
 part proofs/tracer
 
 import masks
@@ -32,10 +35,29 @@ pub data Plan {
   lens: Lens,
   section: Section,
   tick: Size,
+  patience: Size?,  // A lane is paused when it has been away from the section for this many steps.
 }
 
-pub fn Plan.new(tuning: Tuning, radius: Radius, budget: Budget, tick: Size = 1024) -> Plan {
-  Plan { tuning, radius, budget, lens: Lens(tuning), section: Section(tuning, radius), tick }
+// A crew takes a few milliseconds for this many steps. Less would pause far more lanes that matter.
+pub const usual_patience = 1 << 20
+
+pub fn Plan.new(
+  tuning: Tuning,
+  radius: Radius,
+  budget: Budget,
+  tick: Size = 1024,
+  patience: Size = usual_patience,
+) -> Plan {
+  section = Section(tuning, radius)
+  Plan {
+    tuning,
+    radius,
+    budget,
+    lens: Lens(tuning),
+    section,
+    tick,
+    patience: if section.is_strip { patience } else { none },
+  }
 }
 
 // Working out an unresolved orbit replays a few pieces for each budget of steps.
@@ -290,21 +312,24 @@ inline fn Crew.retire<T: Word, n>(edit self, lane: masks.Lane64, end: State?, ti
   }
 }
 
-// Records stops, further apart as a trace grows, and gives up on a lane that's been away too long.
+// Records stops, further apart as a trace grows, and lets go of a lane that's been away too long.
 fn Crew.tick<T: Word, n, E>(edit self, plan: Plan, finished: fn(take Trace) fails E) {
   each_lane(replace(edit @has_marked, 0), lane => { @walkers[lane].quiet_since = @now })
   each_lane(@busy, lane => {
     edit walker = @walkers[lane]
     steps = @now - walker.began
+    state = state_of(@x[lane], @y[lane])
     if steps - (walker.stops.last()?.after else 0) >= min(steps / 16, plan.longest_piece()) {
-      state = state_of(@x[lane], @y[lane])
       walker.stops.push(Stop { state, after: steps })
     }
 
-    // Its last state in the window is within a lag of its last mark. It has gone a whole budget
-    // past that, and is still over a lag from any next mark.
-    if @now - walker.quiet_since - 3 * plan.section.lag >= plan.budget {
+    // Its last state in the window is within a lag of its last mark. It has gone this many steps
+    // past that, while still over a lag from any next mark.
+    away = @now - walker.quiet_since - 3 * plan.section.lag
+    if away >= plan.budget {
       finished(@retire(lane, none, walker.quiet_since + plan.section.lag + 1))
+    } else if plan.patience is some(patience) and away >= patience {
+      finished(@retire(lane, state, @now))
     }
   })
 }
@@ -375,8 +400,7 @@ fn Crew.shrunk<T: Word, n>(self) -> Crew<T, last_crew> {
   few
 }
 
-// Passes on each trace as it ends.
-pub fn trace_ring<T: Word, E>(plan: Plan, ring: Ring, finished: fn(take Trace) fails E) {
+fn trace_all<T: Word, E>(plan: Plan, take visited: Marks, finished: fn(take Trace) fails E) {
   (fence, unchecked_steps) = (Fence(plan.tuning, T.largest()), u32(plan.tick + block_steps))
   if not plan.section.corners().all(corner => fence.allows(corner, unchecked_steps)) {
     fail TooFar {}
@@ -395,8 +419,23 @@ pub fn trace_ring<T: Word, E>(plan: Plan, ring: Ring, finished: fn(take Trace) f
     unchecked_steps,
   }
 
-  var visited = Marks(plan.section, plan.lens, ring), crew = idle_crew<T, full_crew>()
+  var crew = idle_crew<T, full_crew>()
   crew.work(plan, course, last_crew, edit visited, finished)
   var few = crew.shrunk()
   few.work(plan, course, 0, edit visited, finished)
+}
+
+// Passes on each trace as it ends, or is paused.
+pub fn trace_ring<T: Word, E>(plan: Plan, ring: Ring, finished: fn(take Trace) fails E) {
+  trace_all<T>(plan, Marks(plan.section, plan.lens, ring), finished)
+}
+
+// Goes on from each paused trace, until it comes to the start of one of these or outruns the
+// budget.
+pub fn resume<T: Word>(plan: Plan, joined: [Trace]) -> List<Trace> {
+  ends = joined.filter_map(one => if one.is_paused() { one.end } else { none })
+  visited = Marks.resuming(plan.section, ends, joined.map(one => one.start))
+  var traces = List<Trace>()
+  trace_all<T>(Plan { ..plan, patience: none }, visited, (take one) => traces.push(one))
+  traces
 }
