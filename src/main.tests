@@ -50,8 +50,27 @@ test "orbit saves a closed orbit, and nothing for an unresolved one" with scenar
     expect run_command("orbit 5 0 -s 0,0 -o a.png --size 20")
       == CommandResult { stdout: "period 6\n" }
     expect png_size("a.png") == (20, 20)
-    expect run_command("orbit 5 0 -s 0,0 -o b.png -b 5").exit_code == 0
+    expect run_command("orbit 5 0 -s 0,0 -o b.png -b 5").exit_code == 1
     expect png_size("b.png") is none
+  })
+}
+
+fn not_saved(name: Str, stdout: Str) -> CommandResult {
+  stderr = "harmonograph: there's nothing to draw, so nothing was saved to {name}\n"
+  CommandResult { exit_code: 1, stdout, stderr }
+}
+
+test "with nothing to draw, -o exits with 1 and leaves an earlier picture" with scenarios {
+  name = each("a.svg", "gallery.png")
+  command = each(
+    "orbit -32 -32 -s 0-3,1-4 -b 2105",
+    "orbit -2147483648 0 -s 0,0",
+    "hunt -s 0-3,1-4 -r 8 -n 0",
+  )
+  with_tool(() => {
+    write_file(name, "an earlier picture")
+    expect run_command("{command} -o {name}") == not_saved(name, drawn(command))
+    expect read_file(name) == "an earlier picture"
   })
 }
 
@@ -104,7 +123,7 @@ test "hunt saves a gallery, unless there is nothing to show" with scenarios {
   with_tool(() => {
     expect run_command("hunt -s 1,2 -r 6 -n 5 -o a.png --size 30").exit_code == 0
     expect png_size("a.png") == (30, 20)
-    expect run_command("hunt -s 1,2 -r 6 -n 0 -o b.png").exit_code == 0
+    expect run_command("hunt -s 1,2 -r 6 -n 0 -o b.png").exit_code == 1
     expect png_size("b.png") is none
   })
 }
@@ -249,7 +268,7 @@ test "an orbit that's unresolved or too long to plot leaves the file alone" with
   with_tool(() => {
     write_file("a.svg", "old")
     expect run_command("orbit 5 0 -s 0,0 -b 5 -o a.svg")
-      == CommandResult { stdout: "unresolved: no return within 5 steps\n" }
+      == not_saved("a.svg", "unresolved: no return within 5 steps\n")
     expect run_command("orbit -1 -1 -s 0,19 -b 1048580 -o a.svg") == CommandResult {
       exit_code: 1,
       stdout: "period 1048580\n",
@@ -283,7 +302,8 @@ test "hunt plots a gallery, unless there is nothing to show" with scenarios {
     expect run_command("hunt -s 0-3,1-4 -r 8 -n 3 --pens 2 --dot 0.05 -o gallery.svg")
       == CommandResult { stdout: report }
     expect saved_plot("gallery.svg").count(` r="0.025"`) == 2752
-    expect run_command("hunt -s 1,2 -r 6 -n 0 -o b.svg") == run_command("hunt -s 1,2 -r 6 -n 0")
+    expect run_command("hunt -s 1,2 -r 6 -n 0 -o b.svg")
+      == not_saved("b.svg", drawn("hunt -s 1,2 -r 6 -n 0"))
     expect read_file("b.svg") is none
   })
 }
@@ -314,7 +334,7 @@ test "--dot sets the diameter of an orbit's circles, whatever the nib" with scen
       == CommandResult { stdout: "period 1\npen 1: 1 circle\n" }
     expect saved_plot("point.svg").contains(`<circle cx="105.000" cy="148.500" r="5.000"/>`)
     expect run_command("orbit -32 -32 -s 0-3,1-4 -b 2105 --dot 0.6 -o short.svg")
-      == CommandResult { stdout: "unresolved: no return within 2,105 steps\n" }
+      == not_saved("short.svg", "unresolved: no return within 2,105 steps\n")
     expect read_file("short.svg") is none
   })
 }
