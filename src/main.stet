@@ -225,7 +225,23 @@ fn run_step(start: State, options: StepOptions) {
   }
 }
 
+// If the command has -o, that file has been saved.
+spec fn has_saved(command: Command) -> Bool {
+  out = match command {
+    :draw(options, _) => options.out
+    :hunt(options, _) => options.out
+    :orbit(_, _, options, _) => options.out
+    :step(_, _, _) => none
+  }
+
+  if out is some(file) {
+    io.save(file.path()) returned _ or io.save_with(file.path()) returned _
+  }
+}
+
 fn run(command: Command) {
+  claim if succeeds { has_saved(command) }
+
   match command {
     :draw(options, plotting) => run_draw(options, plotting.setup(options.out, options.size, none))
     :hunt(options, plotting) =>
