@@ -29,12 +29,15 @@ The owner has settled these:
 12. In a plot saved with `--dot`, every circle has exactly the diameter that I asked for, and the
     place, pen and order that it has without `--dot`.
 13. A budget larger than any of its orbits needs never turns a hunt of seconds into one of minutes.
+14. If I give `-o` and the command exits with 0, it has saved that file.
 
 ## Other rules
 - Shifts round down, so an orbit's centre is usually off the origin, and far off for a large shift.
 - A period that equals the budget counts as closed.
-- An unresolved orbit is an answer, so `orbit` and `hunt` exit with 0. It's never drawn, and if there's
-  nothing to draw, no file is written.
+- An unresolved orbit is an answer, so `orbit` and `hunt` exit with 0. It's never drawn.
+- With `-o` and nothing to draw, a command prints its usual text, says on standard error that nothing
+  was saved to that file, leaves any file as it was, and exits with 1.
+- `--help` only prints the help, even with `-o`. If `-o` is given twice, the last one counts.
 - A wrong command line exits with 2. A file that can't be saved, or a `step` that leaves the range,
   exits with 1.
 - `-o` writes an SVG if the name ends in `.svg`, in any letter case, and a PNG for any other name. It

@@ -128,6 +128,19 @@ fn PlotOptions.setup(self, out: cli.File?, size: Side?, dot: Diameter?) -> Setup
 }
 
 type LeftRange { steps: Int }
+type NotSaved { file: cli.File }
+
+// The file that -o names, if there is one, has been saved.
+spec fn has_saved(out: cli.File?) -> Bool {
+  if out is some(file) {
+    io.save(file.path()) returned _ or io.save_with(file.path()) returned _
+  }
+}
+
+// With -o this is a failure, or a script would take an earlier picture for a new one.
+fn draw_nothing(out: cli.File?) {
+  if out is some(file) { fail NotSaved { file } }
+}
 
 // The side of the largest Braille picture that fits the terminal, with a few lines to spare.
 fn fitting_dots() -> Size {
@@ -161,6 +174,8 @@ fn invented_pendulums(seed: Int?) -> List<Pendulum> {
 }
 
 fn run_draw(options: DrawOptions, plotting: Setup?) {
+  claim if succeeds { has_saved(options.out) }
+
   pendulums = if options.pendulums.is_empty() {
     invented_pendulums(options.seed)
   } else {
@@ -180,10 +195,12 @@ fn run_draw(options: DrawOptions, plotting: Setup?) {
 }
 
 fn run_hunt(options: HuntOptions, plotting: Setup?) {
+  claim if succeeds { has_saved(options.out) }
+
   tunings = if options.shifts.is_empty() { hunt.catalog() } else { Set.of(options.shifts).keys() }
   findings = hunt.hunt(tunings, options.radius, options.budget, options.top)
   Console.print(findings.summary(proof_only(options.budget)))
-  if findings.best.is_empty() { return }
+  if findings.best.is_empty() { return draw_nothing(options.out) }
 
   out = options.out?.path()
   side = options.size else default_side(out)
@@ -203,9 +220,11 @@ fn run_hunt(options: HuntOptions, plotting: Setup?) {
 }
 
 fn run_orbit(start: State, options: OrbitOptions, plotting: Setup?) {
+  claim if succeeds { has_saved(options.out) }
+
   fate = orbit.fate_of(options.shifts, start, options.budget)
   Console.print("{fate}")
-  :closed(period) = fate else return
+  :closed(period) = fate else return draw_nothing(options.out)
   closed = ClosedOrbit { tuning: options.shifts, start, period }
   out = options.out?.path()
   if out is some(file) and plotting is some(setup) {
@@ -225,22 +244,17 @@ fn run_step(start: State, options: StepOptions) {
   }
 }
 
-// If the command has -o, that file has been saved.
-spec fn has_saved(command: Command) -> Bool {
-  out = match command {
+spec fn Command.out(self) -> cli.File? {
+  match self {
     :draw(options, _) => options.out
     :hunt(options, _) => options.out
     :orbit(_, _, options, _) => options.out
     :step(_, _, _) => none
   }
-
-  if out is some(file) {
-    io.save(file.path()) returned _ or io.save_with(file.path()) returned _
-  }
 }
 
 fn run(command: Command) {
-  claim if succeeds { has_saved(command) }
+  claim if succeeds { has_saved(command.out()) }
 
   match command {
     :draw(options, plotting) => run_draw(options, plotting.setup(options.out, options.size, none))
@@ -264,6 +278,10 @@ fn main() -> u8 {
     return match e {
       cli.Error(mistake) => cli.report(mistake)
       LeftRange(left) => io.report(1, "harmonograph: step {left.steps} leaves the 32-bit range")
+      NotSaved(unsaved) => io.report(
+        1,
+        "harmonograph: there's nothing to draw, so nothing was saved to {unsaved.file}",
+      )
       plotter.Refusal(reason) => io.report(1, "harmonograph: {reason}")
       io.Error(reason) => io.report(1, "harmonograph: {reason}")
     }
