@@ -349,21 +349,30 @@ test "only orbit and hunt have --dot" with scenarios {
   })
 }
 
-test "a --dot that would cross a margin is refused, and leaves the file alone" with scenarios {
-  too_large = "--dot would put ink in a margin: the largest that fits is"
-  (command, options, message): (Str, Str, Text) = each(
-    ("orbit -32 -32 -s 0-3,1-4", "--dot 1.21", "{too_large} 1.20"),
-    ("hunt -s 0-3,1-4 -r 8 -n 3", "--dot 10 --paper 100x100", "{too_large} 3.70"),
-    ("orbit 9000 0 -s 0,0", "--dot 0.05", "any --dot would put ink in a margin: leave it out"),
-  )
+test "a --dot that would cross a margin shrinks the drawing" with scenarios {
   with_tool(() => {
-    write_file("a.svg", "old")
-    expect run_command("{command} {options} -o a.svg") == CommandResult {
+    expect run_command("orbit -128 -128 -s 0+6,0-6 --dot 0.6 -o heavy.svg")
+      == CommandResult { stdout: "period 6120\npen 1: 6,120 circles\n" }
+    expect saved_plot("heavy.svg").count(` r="0.300"`) == 6120
+
+    // Its leftmost ink is at 20.15 - 5 - 0.15 mm, which is the margin.
+    expect drawn("orbit 9000 0 -s 0,0 --dot 10 -o a.svg") == "period 6\npen 1: 6 circles\n"
+    expect saved_plot("a.svg").contains(`<circle cx="20.150" cy="148.500" r="5.000"/>`)
+  })
+}
+
+test "a --dot that's wider than the room is refused, and leaves the file alone" with scenarios {
+  command = each("orbit 9000 0 -s 0,0", "hunt -s 0-3,1-4 -r 8 -n 1")
+  options = "--paper {each("20x30", "30x20")} --margin 5 -o tight.svg"
+  with_tool(() => {
+    write_file("tight.svg", "old")
+    expect run_command("{command} {options} --dot 9.71") == CommandResult {
       exit_code: 1,
       stdout: run_command("{command} --size 8 -o a.png").stdout,
-      stderr: "harmonograph: {message}\n",
+      stderr: "harmonograph: --dot would put ink in a margin: the largest that fits is 9.70\n",
     }
 
-    expect read_file("a.svg") == "old"
+    expect read_file("tight.svg") == "old"
+    expect run_command("{command} {options} --dot 9.70").exit_code == 0
   })
 }
