@@ -85,6 +85,13 @@ pub fn diameter_within(radius: Int) -> Diameter? {
   Diameter.of(Hundredths.units(radius / 5))
 }
 
+// The dot and the nib together are more than the room between the margins, one way or the other.
+pub spec fn Setup.is_dot_too_wide(self) -> Bool {
+  diameter = @dot else return false
+  ink = diameter.units + @nib.units
+  ink > 100 * (@paper.width - 2 * @margin) or ink > 100 * (@paper.height - 2 * @margin)
+}
+
 // A circle is as wide as was asked, and its ink is inside the margins. A hundredth is 10 microns.
 pub spec fn Setup.is_as_asked(self, circle: Circle) -> Bool {
   diameter = @dot else return true

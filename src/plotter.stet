@@ -178,6 +178,7 @@ pub spec fn are_as_asked(layers: [Layer], setup: Setup) -> Bool {
 
 pub fn orbit_layers(closed: ClosedOrbit, setup: Setup) -> List<Layer> {
   claim if succeeds { are_as_asked(result, setup) }
+  claim fails == (closed.period > 1_000_000 or setup.is_dot_too_wide())
 
   check_circles(closed.period)
   dots = dots_of(closed, inside_margins(setup), setup)
@@ -210,6 +211,7 @@ fn cells(count: Size, setup: Setup) -> List<Area> {
 pub fn gallery_layers(orbits: [ClosedOrbit], setup: Setup) -> List<Layer> {
   require orbits.size > 0
   claim if succeeds { are_as_asked(result, setup) }
+  claim if fails Refusal.large_dot(_) { setup.is_dot_too_wide() }
 
   check_circles(orbits.sum(closed => closed.period))
   var dots = List<Dot>()

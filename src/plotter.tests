@@ -113,20 +113,88 @@ fn resized(layers: [Layer], diameter: Diameter) -> List<Layer> {
   })
 }
 
+// How far inside the margins the outermost ink is, in microns.
+fn gap_of(drawn: [Circle], setup: Setup) -> Int {
+  gaps = drawn.map(circle => {
+    (x, y) = (circle.centre.x, circle.centre.y)
+    edge = min(min(x, 1000 * setup.paper.width - x), min(y, 1000 * setup.paper.height - y))
+    edge - circle.radius - 5 * setup.nib.units - 1000 * setup.margin
+  })
+
+  gaps.min() else panic("a plot has a circle")
+}
+
+// Each centre's x and y in turn, from the paper's centre.
+fn offsets_of(layers: [Layer], sheet: Paper) -> List<F64> {
+  layers.flat_map(circles).flat_map(circle => [
+    F64(circle.centre.x - 500 * sheet.width),
+    F64(circle.centre.y - 500 * sheet.height),
+  ])
+}
+
+// Compares a plot with --dot and the same plot without, by the ticket's words.
+fn check_dots(setup: Setup, plot: fn(Setup) -> List<Layer> fails Refusal) {
+  diameter = setup.dot else return
+  room = min(setup.paper.width, setup.paper.height) - 2 * setup.margin
+  largest = 100 * room - setup.nib.units
+  if diameter.units > largest {
+    expect plot(setup) fails :large_dot(_)
+    return
+  }
+
+  (unmoved, layers) = (resized(plot(Setup { ..setup, dot: none }), diameter), plot(setup))
+  if gap_of(unmoved.flat_map(circles), setup) >= 0 {
+    expect layers == unmoved
+    return
+  }
+
+  expect 0 <= gap_of(layers.flat_map(circles), setup) <= 10
+  expect layers == resized(layers, diameter)
+  expect layers.map(one => (one.pen, circles(one).size))
+    == unmoved.map(one => (one.pen, circles(one).size))
+
+  // One factor gives every coordinate, in order, to within a micron.
+  var least = 0.0, most = 1.0
+  moved = offsets_of(layers, setup.paper)
+  for index, offset in offsets_of(unmoved, setup.paper) {
+    if offset == 0.0 {
+      expect moved[index] == 0.0
+      continue
+    }
+
+    (factor, error) = (moved[index] / offset, 1.0 / offset.abs())
+    (least, most) = (max(least, factor - error), min(most, factor + error))
+  }
+
+  expect least <= most
+}
+
+fn small_orbit(shifts: (u8, u8), x: i8, y: i8) -> ClosedOrbit {
+  closed_orbit("{shifts.0 % 4},{shifts.1 % 4}", x, y)
+}
+
 test "any small orbit is inside any margins" (shifts: (u8, u8), x: i8, y: i8, setup: Setup) {
-  closed = closed_orbit("{shifts.0 % 4},{shifts.1 % 4}", x, y)
-  layers = orbit_layers(closed, Setup { ..setup, dot: none })
-  drawn = layers.flat_map(circles)
+  closed = small_orbit(shifts, x, y)
+  drawn = orbit_layers(closed, Setup { ..setup, dot: none }).flat_map(circles)
   expect drawn.size == closed.period
   expect drawn.all(circle => circle.radius > 0 and setup.holds(circle.centre, circle.radius))
+  check_dots(setup, chosen => orbit_layers(closed, chosen))
+}
 
-  diameter = setup.dot else return
-  wanted = resized(layers, diameter)
-  if wanted.flat_map(circles).all(circle => setup.holds(circle.centre, circle.radius)) {
-    expect orbit_layers(closed, setup) == wanted
-  } else {
-    expect orbit_layers(closed, setup) fails :large_dot(_)
-  }
+test "any dot keeps an orbit's or a gallery's shape on small paper" (
+  shifts: (u8, u8),
+  starts: [(i8, i8); 3],
+  nib: paper.Nib,
+  dot: Diameter,
+  pens: Pens,
+) {
+  orbits = starts.map(((x, y)) => small_orbit(shifts, x, y))
+  (narrow, wide) = (Paper { width: 20, height: 23 }, Paper { width: 61, height: 30 })
+  check_dots(
+    Setup { paper: narrow, margin: 5, nib, pens, dot },
+    one => orbit_layers(orbits[0], one),
+  )
+  check_dots(Setup { paper: wide, margin: 5, nib, pens, dot }, one => gallery_layers(orbits, one))
 }
 
 test "a dot's ink may touch a margin, but not cross it" {
@@ -137,11 +205,9 @@ test "a dot's ink may touch a margin, but not cross it" {
   expect orbit_layers(lone, Setup { ..setup, dot: 9.01 }) fails :large_dot(some(9))
 }
 
-test "no dot is small enough for a huge hexagon" {
-  expect orbit_layers(closed_orbit("0,0", 2_000_000_000, 0), Setup {
-    ..usual,
-    dot: 0.05,
-  }) fails :large_dot(none)
+test "a huge hexagon takes any dot" {
+  hexagon = closed_orbit("0,0", 2_000_000_000, 0)
+  check_dots(Setup { ..usual, dot: each(0.05, 10) }, setup => orbit_layers(hexagon, setup))
 }
 
 test "the circles of a huge hexagon have a radius, and stay inside the margins" {
@@ -168,7 +234,7 @@ test "a gallery's grid is centred, and in reading order" {
   expect cells(5, usual).map(cell => (cell.middle.y, cell.middle.x)).is_sorted()
 }
 
-test "a dot changes nothing in a gallery but the size of every circle" {
+test "a dot that fits changes nothing in a gallery but the size of every circle" {
   orbits = [closed_orbit("0-3,1-4", -8, -8), closed_orbit("0,0", 5, 0), closed_orbit("2,2", 0, 0)]
   setup = Setup { ..usual, pens: 3 }
   diameter: Diameter = each(0.05, 0.61, 10)  // The last is larger than the first ornament's own.
@@ -176,7 +242,7 @@ test "a dot changes nothing in a gallery but the size of every circle" {
     == resized(gallery_layers(orbits, setup), diameter)
 
   cramped = Setup { ..setup, paper: Paper { width: 100, height: 100 }, dot: 10 }
-  expect gallery_layers(orbits, cramped) fails :large_dot(some(_))
+  check_dots(cramped, chosen => gallery_layers(orbits, chosen))
 }
 
 test "cells may be 10 mm, and no less" {

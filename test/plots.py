@@ -67,21 +67,41 @@ def circles_in(points, middle, room, nib, pens):
 
 
 def check_dots(arguments, report, file, width, height, clearance):
-    """--dot changes only the radii of this plot, and is refused just if ink would cross a margin."""
-    centres = [(float(x), float(y)) for x, y in re.findall(rb'cx="(.*?)" cy="(.*?)"', file)]
-    room = min(min(x, y, width - x, height - y) for x, y in centres) - clearance
-    largest = math.floor(200 * room + 1e-6)  # Diameters are in hundredths.
-    for dot in (one for one in {5, 61, largest, largest + 1, 1000} if 5 <= one <= 1000):
+    """--dot changes only the radii of this plot, unless ink would cross a margin. Then the centres
+    move in just far enough. It's refused only if one circle alone would cross."""
+    centre = rb'cx="(.*?)" cy="(.*?)"'
+
+    def offsets(plot):
+        return [(float(x) - width / 2, float(y) - height / 2) for x, y in re.findall(centre, plot)]
+
+    def hundredths(radius):
+        return math.floor(200 * radius + 1e-6)
+
+    reaches = [max(map(abs, axis)) for axis in zip(*offsets(file))]
+    rooms = width / 2 - clearance, height / 2 - clearance
+    unmoved = hundredths(min(room - reach for room, reach in zip(rooms, reaches)))
+    largest = hundredths(min(rooms))
+    for dot in {5, 61, unmoved, unmoved + 1, largest, largest + 1, 1000} & set(range(5, 1001)):
         command = f"{arguments} --dot {dot / 100}"
         try:
-            outcome = run(command)
+            new_report, new_file = run(command)
         except subprocess.CalledProcessError as refusal:
-            advice = f"fits is {largest / 100:.2f}\n" if largest >= 5 else "leave it out\n"
             assert dot > largest and refusal.returncode == 1, command
-            assert refusal.stderr.endswith(advice), command
-        else:
-            resized = re.sub(rb' r=".*?"', b' r="%.3f"' % (dot / 200), file)
-            assert dot <= largest and outcome == (report, resized), command
+            assert refusal.stderr.endswith(f"fits is {largest / 100:.2f}\n"), command
+            continue
+
+        resized = re.sub(rb' r=".*?"', b' r="%.3f"' % (dot / 200), file)
+        assert dot <= largest and new_report == report, command
+        if dot <= unmoved:
+            assert new_file == resized, command
+            continue
+
+        assert re.sub(centre, b"", new_file) == re.sub(centre, b"", resized), command
+        factor = min((room - dot / 200) / reach for room, reach in zip(rooms, reaches) if reach)
+        for before, after in zip(offsets(file), offsets(new_file)):
+            for old, new, room in zip(before, after, rooms):
+                assert abs(new - factor * old) < 0.0011, command
+                assert abs(new) + dot / 200 <= room + 1e-9, command
 
 
 def check_ornaments(command, width, height, margin, nib, pens):
@@ -135,6 +155,8 @@ for command in [
     check_ornaments(command, 210, 297, 15, 0.3, 1)
     check_ornaments(command, 2000, 333, 0, 0.05, 8)
     check_ornaments(command, 51, 61, 5, 5, 3)
+    if command.startswith("orbit"):
+        check_ornaments(command, 40, 21, 5, 2.5, 2)  # The largest dot is 8.5 mm.
 
 for command, layer_count in [
     ("orbit 129003 0 -s 15,15 --paper 20x20 --margin 5", 1),  # 649,154 circles, many on one spot.
