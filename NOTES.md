@@ -1,17 +1,14 @@
 # Notes
 
 ## Open questions about the spec
-- What should happen when `--dot` would put ink in a margin? Its circles have to keep their places and
-  have just that diameter, and a drawing already reaches the margins, so rule 10 can't hold too. For
-  now such a plot is refused. So an `orbit`'s circles can shrink but not grow, a gallery's can grow a
-  little, and an orbit whose own are under 0.05 mm takes no `--dot`. The other way is to shrink the
-  drawing to make room, which would move its circles.
+None is open.
 
 The owner has settled these:
 - The bitmap is the means of tracing each closed orbit once, and needn't have a bit for every start.
   An orbit may be stepped again to score, confirm or draw it.
 - "A shifted copy" may be the sum or the difference of two.
 - "The step budget" is a limit for each orbit, and "a few hundred million steps" is a whole hunt.
+- When `--dot` would put ink in a margin, the drawing shrinks to make room.
 
 ## Rules that must always hold
 1. An undamped step can be undone exactly.
@@ -27,7 +24,8 @@ The owner has settled these:
 10. No ink falls outside a plot's margins.
 11. The same drawing and options give the same file, on any number of cores.
 12. In a plot saved with `--dot`, every circle has exactly the diameter that I asked for, and the
-    place, pen and order that it has without `--dot`.
+    pen and order that it has without `--dot`. It has the same place too, unless the drawing has to
+    shrink to keep rule 10.
 13. A budget larger than any of its orbits needs never turns a hunt of seconds into one of minutes.
 14. If I give `-o` and the command exits with 0, it has saved that file.
 
@@ -78,5 +76,8 @@ The owner has settled these:
   less or more, and may reach into the next cell.
 - A plot of over 1,000,000 circles, or with cells under 10 mm, is refused after the usual text. That
   exits with 1, and leaves any file as it was. If both apply, the message is about the circles.
-- A `--dot` that would put ink in a margin is refused in the same way, if neither of those applies. The
-  message gives the largest that fits, or says that none does.
+- If a `--dot` would put ink in a margin, all the centres move toward the paper's centre by one factor,
+  until the outermost ink touches the margin. That goes for a whole gallery too. The factor may be 0.
+- A `--dot` is refused if it and the nib together are more than the room between the margins, either
+  way. That's done like the other two refusals, which come first, and the message gives the largest
+  that fits.

@@ -40,6 +40,10 @@ pub fn Spot.squared_distance_to(self, other: Spot) -> Int {
   (@x - other.x) * (@x - other.x) + (@y - other.y) * (@y - other.y)
 }
 
+pub fn Paper.middle(self) -> Spot {
+  Spot { x: microns_per_mm * @width / 2, y: microns_per_mm * @height / 2 }
+}
+
 // Whether the margins leave at least 10 mm each way.
 pub fn Paper.has_room(self, margin: Margin) -> Bool {
   claim result == (@width - 2 * margin >= 10 and @height - 2 * margin >= 10)
@@ -64,25 +68,11 @@ pub fn Setup.holds(self, centre: Spot, radius: Microns) -> Bool {
     and clearance <= centre.y <= microns_per_mm * @paper.height - clearance
 }
 
-// The radius of the largest circle around a centre whose ink is inside the margins.
-pub fn Setup.room_around(self, centre: Spot) -> Int {
-  claim every radius: Microns { @holds(centre, radius) == (radius <= result) }
-
-  across = min(centre.x, microns_per_mm * @paper.width - centre.x)
-  down = min(centre.y, microns_per_mm * @paper.height - centre.y)
-  min(across, down) - microns_per_mm * @margin - @nib_microns() / 2
-}
-
 pub fn radius_of(diameter: Diameter) -> Microns { 5 * diameter.units }
 
-// The largest diameter whose radius is at most this. It's none if even the least is too large.
-pub fn diameter_within(radius: Int) -> Diameter? {
-  require radius <= radius_of(10)
-  claim every diameter: Diameter {
-    (radius_of(diameter) <= radius) == (result is some(largest) and diameter <= largest)
-  }
-
-  Diameter.of(Hundredths.units(radius / 5))
+// The diameter of the largest circle whose ink fits between the margins.
+pub fn Setup.largest_dot(self) -> Hundredths {
+  Hundredths.units(100 * (min(@paper.width, @paper.height) - 2 * @margin) - @nib.units)
 }
 
 // The dot and the nib together are more than the room between the margins, one way or the other.

@@ -3,10 +3,11 @@ import ./canvas { Area, Bounds, Point }
 import ./lens { Lens }
 import ./orbit
 import ./oscillator { State }
-import ./paper { Circle, Diameter, Microns, Pens, Setup, Spot, microns_per_mm }
+import ./paper { Circle, Hundredths, Microns, Pens, Setup, Spot, microns_per_mm }
 import ./pen { Figure }
 import ./plot { each_line, point_of }
 import ./portrait
+import ./resize { are_as_asked }
 import ./stroke { Stroke }
 import ./survey { ClosedOrbit }
 import ./svg { Layer }
@@ -70,22 +71,25 @@ const most_circles = 1_000_000
 const least_cell_mm = 10
 const circle_radius = 0.4  // In states. It's two thirds of a portrait's dot.
 
-pub type Refusal = too_many_circles(Int) | small_cells | large_dot(largest: Diameter?)
+pub type Refusal = too_many_circles(Int) | small_cells | large_dot(largest: Hundredths)
 
 pub Refusal is Shown {
   fn text(self) -> LogLine {
     match self {
       :too_many_circles(count) => "the plot would have {count} circles, and may have {most_circles}"
       :small_cells => "the gallery's cells would be under {least_cell_mm} mm: use a larger --paper or a lower --top"
-      :large_dot(some(largest)) =>
-        "--dot would put ink in a margin: the largest that fits is {largest}"
-      :large_dot(none) => "any --dot would put ink in a margin: leave it out"
+      :large_dot(largest) => "--dot would put ink in a margin: the largest that fits is {largest}"
     }
   }
 }
 
 fn check_circles(count: Int) {
   if count > most_circles { fail Refusal.too_many_circles(count) }
+}
+
+fn check_dot(setup: Setup) {
+  largest = setup.largest_dot()
+  if setup.dot is some(diameter) and diameter > largest { fail Refusal.large_dot(largest) }
 }
 
 fn states_of(closed: ClosedOrbit) -> List<State> {
@@ -102,23 +106,15 @@ fn pen_for(shade: F64, pens: Pens) -> Pens { (shade * F64(pens)).to_int_clamped(
 
 data Dot { pen: Pens, circle: Circle }
 
-spec fn have_chosen_size(dots: [Dot], setup: Setup) -> Bool {
-  diameter = setup.dot else return true
-  every dot in dots { dot.circle.radius == paper.radius_of(diameter) }
-}
-
-// A dot for each state. They're placed so that circles of the ornament's own size would have all
-// their ink in the area, and choosing another size doesn't move them.
+// A dot for each state, with all its ink in the area. Its size follows the ornament's.
 fn dots_of(closed: ClosedOrbit, area: Area, setup: Setup) -> List<Dot> {
   claim if closed.is_true(closed.period) { result.size == closed.period }
   claim every dot in result { dot.pen <= setup.pens and dot.circle.radius > 0 }
-  claim have_chosen_size(result, setup)
 
   lens = Lens(closed.tuning)
   (bounds, band) = portrait.measure(closed, lens)
   frame = bounds.fit(for_nib(area, setup), circle_radius)
-  own_radius = max(rounded(circle_radius * frame.scale), 1)  // A plotter would skip a radius of 0.
-  radius = if setup.dot is some(diameter) { paper.radius_of(diameter) } else { own_radius }
+  radius = max(rounded(circle_radius * frame.scale), 1)  // A plotter would skip a radius of 0.
   states_of(closed).map(state => {
     point = lens.view(state)
     Dot {
@@ -126,16 +122,6 @@ fn dots_of(closed: ClosedOrbit, area: Area, setup: Setup) -> List<Dot> {
       circle: Circle { centre: spot_of(frame.place(point)), radius },
     }
   })
-}
-
-// Circles of a chosen size can't move or shrink, so they're refused if they would cross a margin.
-fn check_margins(dots: [Dot], setup: Setup) {
-  proved require have_chosen_size(dots, setup)
-  claim succeeds == every dot in dots { setup.is_as_asked(dot.circle) }
-
-  diameter = setup.dot else return
-  room = dots.map(dot => setup.room_around(dot.circle.centre)).min() else return
-  if paper.radius_of(diameter) > room { fail Refusal.large_dot(paper.diameter_within(room)) }
 }
 
 // The dots of the pens up to this one are those of the earlier pens, and its own.
@@ -170,20 +156,13 @@ fn layers_of(dots: [Dot], pens: Pens) -> List<Layer> {
   layers
 }
 
-pub spec fn are_as_asked(layers: [Layer], setup: Setup) -> Bool {
-  every circle: Circle {
-    if layers.sum(layer => layer.times_drawn(circle)) > 0 { setup.is_as_asked(circle) }
-  }
-}
-
 pub fn orbit_layers(closed: ClosedOrbit, setup: Setup) -> List<Layer> {
   claim if succeeds { are_as_asked(result, setup) }
   claim fails == (closed.period > 1_000_000 or setup.is_dot_too_wide())
 
   check_circles(closed.period)
-  dots = dots_of(closed, inside_margins(setup), setup)
-  check_margins(dots, setup)
-  layers_of(dots, setup.pens)
+  check_dot(setup)
+  resize.resized(layers_of(dots_of(closed, inside_margins(setup), setup), setup.pens), setup)
 }
 
 const filled_share = 0.9  // Of a cell's side.
@@ -216,6 +195,6 @@ pub fn gallery_layers(orbits: [ClosedOrbit], setup: Setup) -> List<Layer> {
   check_circles(orbits.sum(closed => closed.period))
   var dots = List<Dot>()
   for index, cell in cells(orbits.size, setup) { dots.append(dots_of(orbits[index], cell, setup)) }
-  check_margins(dots, setup)
-  layers_of(dots, setup.pens)
+  check_dot(setup)
+  resize.resized(layers_of(dots, setup.pens), setup)
 }

@@ -1,4 +1,4 @@
-import ./paper { Paper, a4 }
+import ./paper { Diameter, Paper, a4 }
 import ./pendulum { Pendulum }
 import ./plain
 
@@ -138,7 +138,7 @@ fn check_dots(setup: Setup, plot: fn(Setup) -> List<Layer> fails Refusal) {
   room = min(setup.paper.width, setup.paper.height) - 2 * setup.margin
   largest = 100 * room - setup.nib.units
   if diameter.units > largest {
-    expect plot(setup) fails :large_dot(_)
+    expect plot(setup) fails :large_dot(named) and named.units == largest
     return
   }
 
@@ -202,7 +202,7 @@ test "a dot's ink may touch a margin, but not cross it" {
   sheet = each(Paper { width: 20, height: 99 }, Paper { width: 99, height: 20 })
   setup = Setup { paper: sheet, margin: 5, nib: 1, pens: 1, dot: 9 }
   expect orbit_layers(lone, setup).flat_map(circles) is [Circle { radius: 4500, .. }]
-  expect orbit_layers(lone, Setup { ..setup, dot: 9.01 }) fails :large_dot(some(9))
+  expect orbit_layers(lone, Setup { ..setup, dot: 9.01 }) fails :large_dot(9)
 }
 
 test "a huge hexagon takes any dot" {

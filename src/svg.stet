@@ -6,6 +6,10 @@ pub type Marks = stroke(corners: List<Spot>) | circles(List<Circle>)
 // All that one pen draws, in order.
 pub data Layer { pen: Pens, marks: Marks }
 
+pub fn Layer.circles(self) -> List<Circle> {
+  if @marks is :circles(circles) { circles } else { [] }
+}
+
 pub spec fn Layer.times_drawn(self, circle: Circle) -> Int {
   if @marks is :circles(circles) { circles.count_of(circle) } else { 0 }
 }
