@@ -89,12 +89,27 @@ test "hunt adds up its tunings, and counts a repeated one once" with scenarios {
     closed orbits      5
     longest period     1
     unresolved starts  13
-      such as orbit -1 -1 -s 0,0 (unresolved: no return within 3 steps)
+      such as orbit -1 -1 -s 0,0 -b 3 (unresolved: no return within 3 steps)
 
     """
   with_tool(() => {
     expect run_command("hunt -s 0,0 -s 4,4 -s 0,0 -r 1 -b 3 -n 0")
       == CommandResult { stdout: summary }
+  })
+}
+
+test "a such-as command has the hunt's budget, unless that's the default" with scenarios {
+  (options, ending) = each(
+    ("-r 8 -s 0-3,1-4 -b 100", "-8 -8 -s 0-3,1-4 -b 100 (unresolved: no return within 100 steps)"),
+    ("-r 1 -s 0,19", "-1 -1 -s 0,19 (unresolved: no return within 1,000,000 steps)"),
+    ("-r 1 -s 0,19 -b 1000000", "-1 -1 -s 0,19 (unresolved: no return within 1,000,000 steps)"),
+    (
+      "-r 1 -s 0,19 -b 1000001",
+      "-1 -1 -s 0,19 -b 1000001 (unresolved: no return within 1,000,001 steps)",
+    ),
+  )
+  with_tool(() => {
+    expect drawn("hunt {options} -n 0").ends_with("\n  such as orbit {ending}\n")
   })
 }
 
