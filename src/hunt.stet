@@ -2,10 +2,10 @@
 import parallel
 import ./lace
 import ./lens { Lens }
-import ./orbit { Budget, Fate }
+import ./orbit { Budget, Fate, default_budget }
 import ./oscillator { Pull, State, Tuning }
 import ./ranking { Ornament, Ranking }
-import ./survey { ClosedOrbit, Tally }
+import ./survey { ClosedOrbit, Tally, UnresolvedOrbit }
 import ./sweep
 import ./tracer { Plan }
 import ./window { Radius, area }
@@ -172,6 +172,15 @@ pub fn hunt(tunings: [Tuning], radius: Radius, budget: Budget, top: Size) -> Fin
   search(tunings, radius, budget, top, :plain)
 }
 
+// The text ends with an `orbit` command, and the reason that this very command would give.
+spec fn ends_with_example(text: Str, first: UnresolvedOrbit) -> Bool {
+  command = "such as orbit {first.start} -s {first.tuning}"
+  (text.ends_with("{command} ({first.fate})") and first.is_true(default_budget))
+    or any budget: Budget {
+      text.ends_with("{command} -b {budget} ({first.fate})") and first.is_true(budget)
+    }
+}
+
 pub fn Findings.summary(self, budget: ProofOnly<Int>) -> Text {
   proved require @is_true(budget)
   claim every count: Int {
@@ -181,9 +190,7 @@ pub fn Findings.summary(self, budget: ProofOnly<Int>) -> Text {
   }
 
   claim result.contains("\nlongest period     {(@tally.longest?.period else 0).with_commas()}\n")
-  claim if @tally.first_unresolved is some(first) {
-    result.ends_with("such as orbit {first.start} -s {first.tuning} ({first.fate})")
-  }
+  claim if @tally.first_unresolved is some(first) { ends_with_example(result, first) }
 
   var text = """
     tunings            {@tunings.with_commas()}

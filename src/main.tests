@@ -134,6 +134,27 @@ test "a caption's command draws an ornament that's longer than the default budge
   with_tool(() => check_captions("-s 0,19 -r 1 -b 2000000", 2))
 }
 
+type Few = Int where 1 <= it <= 200
+
+test "every orbit command that a hunt prints gives the answer beside it" (
+  shifts: (u8, u8),
+  budget: Few,
+) with scenarios {
+  with_tool(() => {
+    printed = drawn("hunt -s {shifts.0 % 8}+9,{shifts.1 % 8} -r 4 -b {budget} -n 2 --size 8")
+    for line in printed.lines() {
+      (before, some(rest)) = line.cut_text(" orbit ") else continue
+      (arguments, reason) = rest.cut_text(" (")
+      answer = drawn("orbit {arguments} --size 8").cut('\n').0
+      expect if reason is some(text) {
+        text == "{answer})"
+      } else {
+        before.ends_with(", {answer}:")
+      }
+    }
+  })
+}
+
 test "hunt saves a gallery, unless there is nothing to show" with scenarios {
   with_tool(() => {
     expect run_command("hunt -s 1,2 -r 6 -n 5 -o a.png --size 30").exit_code == 0
