@@ -28,6 +28,7 @@ The owner has settled these:
     shrink to keep rule 10.
 13. A budget larger than any of its orbits needs never turns a hunt of seconds into one of minutes.
 14. If I give `-o` and the command exits with 0, it has saved that file.
+15. Every `orbit` command that a hunt prints gives the period or the reason that's printed beside it.
 
 ## Other rules
 - Shifts round down, so an orbit's centre is usually off the origin, and far off for a large shift.
@@ -41,7 +42,8 @@ The owner has settled these:
 - `-o` writes an SVG if the name ends in `.svg`, in any letter case, and a PNG for any other name. It
   replaces a file that's there, and refuses a named pipe. With /dev/stdout, anything else that the
   command prints is mixed in with the PNG.
-- The "such as" line and an invented figure's line leave out the other options, such as `-b` or `-t`.
+- The "such as" line has `-b` and the hunt's budget after the shifts, unless that's the default.
+- An invented figure's line leaves out the other options, such as `-t`.
 - A figure is enlarged to fill its picture, so pendulums that cancel show their rounding errors.
 - A hunt counts unresolved starting points and not orbits, and names the first with its reason.
 - A hunt's steps are the plain survey's: each closed orbit once, and a walk from each unresolved start

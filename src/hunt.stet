@@ -181,7 +181,7 @@ spec fn ends_with_example(text: Str, first: UnresolvedOrbit) -> Bool {
     }
 }
 
-pub fn Findings.summary(self, budget: ProofOnly<Int>) -> Text {
+pub fn Findings.summary(self, budget: Budget) -> Text {
   proved require @is_true(budget)
   claim every count: Int {
     if @has_starts(count) {
@@ -201,7 +201,8 @@ pub fn Findings.summary(self, budget: ProofOnly<Int>) -> Text {
     unresolved starts  {@tally.unresolved_starts.with_commas()}
     """
   if @tally.first_unresolved is some(first) {
-    text.add("\n  such as orbit {first.start} -s {first.tuning} ({first.fate})")
+    option = if budget == default_budget { "" } else { " -b {budget}" }
+    text.add("\n  such as orbit {first.start} -s {first.tuning}{option} ({first.fate})")
   }
 
   text

@@ -199,7 +199,7 @@ fn run_hunt(options: HuntOptions, plotting: Setup?) {
 
   tunings = if options.shifts.is_empty() { hunt.catalog() } else { Set.of(options.shifts).keys() }
   findings = hunt.hunt(tunings, options.radius, options.budget, options.top)
-  Console.print(findings.summary(proof_only(options.budget)))
+  Console.print(findings.summary(options.budget))
   if findings.best.is_empty() { return draw_nothing(options.out) }
 
   out = options.out?.path()
