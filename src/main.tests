@@ -225,6 +225,15 @@ test "draw plots a figure, and reports each pen's length" with scenarios {
   })
 }
 
+test "pendulums that cancel stand still, and those that nearly do fill the page" with scenarios {
+  with_tool(() => {
+    expect drawn("draw cw:1 cw:1:100:180 --pens 2 -o still.svg") == "pen 1: 0.0 m\npen 2: 0.0 m\n"
+    expect saved_plot("still.svg").count(`"M105.000,148.500L105.000,148.500"`) == 2
+    expect drawn("draw cw:1 cw:1:100:180 --size 12") == "......\n..⠰⠆..\n......\n"
+    expect drawn("draw cw:1 cw:1:99:180 -o nearly.svg") == "pen 1: 10.8 m\n"
+  })
+}
+
 test "a plot takes its paper, margin and nib from the options" with scenarios {
   with_tool(() => {
     expect run_command("draw y:1 --undamped -t 10 --paper a3 --nib 5 --pens 3 -o LINE.SVG")
