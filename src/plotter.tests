@@ -1,5 +1,5 @@
 import ./paper { Diameter, Paper, a4 }
-import ./pendulum { Pendulum }
+import ./pendulum { Pendulum, Swing }
 import ./plain
 
 const usual = Setup { paper: a4, margin: 15, nib: 0.3, pens: 1 }
@@ -77,6 +77,46 @@ test "a figure that never moves gives strokes of no length at the centre" {
   centre = Spot { x: 105_000, y: 148_500 }
   expect figure_layers(figure_of(""), Setup { ..usual, pens }).map(corners)
     == List.filled_by(pens, _ => List.filled(2, centre))
+}
+
+// A picture and a plot have to agree on this.
+fn is_drawn_still(figure: Figure) -> Bool {
+  (setup, nothing) = (Setup { ..usual, pens: 2 }, figure_of(""))
+  is_still = figure_layers(figure, setup) == figure_layers(nothing, setup)
+  for medium in plot.Medium.all {
+    expect (plot.draw(figure, 9, medium) == plot.draw(nothing, 9, medium)) == is_still
+  }
+
+  is_still
+}
+
+// Rates stop at 5, since a fast pendulum takes long to run.
+test "any pendulum and its opposite are drawn still" (one: Pendulum, is_damped: Bool) {
+  slow = Pendulum { ..one, rate: pendulum.Thousandths.units(one.rate.units % 5000 + 1) }
+  pendulums: List<Pendulum> = [slow, Pendulum { ..slow, phase: (one.phase + 180) % 360 }]
+  expect is_drawn_still(Figure { pendulums, turns: 1, half_life: if is_damped { 1 } else { none } })
+}
+
+type Creep = Int where 1 <= it <= 30
+
+// Each of these pendulums creeps about 0.006 for each of its size.
+test "a figure is drawn still just if it's under 0.1 each way" (parts: [(Swing, Creep, u8); 2]) {
+  pendulums = parts.map(((swing, size, phase)) => Pendulum { swing, rate: 0.001, size, phase })
+  figure = Figure { pendulums, turns: 1, half_life: none }
+  var path: List<pen.Position> = [figure.start()]
+  figure.run(position => path.push(position))
+
+  hundred = figure_of("x:1:100").start().x
+  sides = [path.map(at => at.x).sorted(), path.map(at => at.y).sorted()]
+  expect is_drawn_still(figure)
+    == sides.all(side => 1000 * (side[side.size - 1] - side[0]) < hundred)
+}
+
+test "the limit is on the width and the height, and not the diagonal" {
+  // At size 15 a pendulum creeps 0.094, and at 16 it creeps 0.1005.
+  (across, up) = (each(15, 16), each(15, 16))
+  figure = Figure { ..figure_of("x:0.001:{across}:90 y:0.001:{up}:90"), half_life: none }
+  expect is_drawn_still(figure) == (across == 15 and up == 15)
 }
 
 fn closed_orbit(shifts: Str, x: i32, y: i32) -> ClosedOrbit {
