@@ -20,7 +20,7 @@ The owner has settled these:
 7. A sweep reports exactly what the plain survey would, on any number of cores.
 8. No coordinate ever wraps, in a vector lane or a pendulum.
 9. The plot is the drawing: a stroke never strays over 0.05 mm from the pen's path or skips any of
-   it, and every state of a plotted orbit has exactly one circle.
+   it, and every state of a plotted orbit has exactly one circle. A still figure's path is one point.
 10. No ink falls outside a plot's margins.
 11. The same drawing and options give the same file, on any number of cores.
 12. In a plot saved with `--dot`, every circle has exactly the diameter that I asked for, and the
@@ -44,7 +44,7 @@ The owner has settled these:
   command prints is mixed in with the PNG.
 - The "such as" line has `-b` and the hunt's budget after the shifts, unless that's the default.
 - An invented figure's line leaves out the other options, such as `-t`.
-- A figure is enlarged to fill its picture, so pendulums that cancel show their rounding errors.
+- A figure is enlarged to fill its picture, unless it's under README.md's limit and so stands still.
 - A hunt counts unresolved starting points and not orbits, and names the first with its reason.
 - A hunt's steps are the plain survey's: each closed orbit once, and a walk from each unresolved start
   that's still unvisited, in row order, until the budget ends or it meets a visited start. A sweep
@@ -67,7 +67,6 @@ The owner has settled these:
   margins, less a thousandth of a millimetre for rounding. The paper is never turned to suit it.
 - The pen's path is the PNG's: a straight line in each of a turn's 4,118 ticks. Pens get exactly equal
   spans of time, so one may take over partway along such a line.
-- A figure that never moves gives each pen a stroke of no length at the centre.
 - A reported length is that of the stroke in the file, and has no commas.
 - Without `--dot`, a circle's radius is 0.4 of a state, and at least 0.001 mm. An ornament is fitted to
   its paper or its cell with those circles, whatever `--dot` is.

@@ -89,6 +89,8 @@ pub fn Bounds.include(edit self, point: Point) {
   @high = Point { x: max(@high.x, point.x), y: max(@high.y, point.y) }
 }
 
+pub fn Bounds.longer_side(self) -> F64 { max(@high.x - @low.x, @high.y - @low.y) }
+
 fn Bounds.centre(self) -> Point {
   Point { x: (@low.x + @high.x) / 2.0, y: (@low.y + @high.y) / 2.0 }
 }
@@ -101,7 +103,7 @@ const filled_share = 0.92  // The rest of the side is margin.
 // Fills a square canvas.
 // `padding` is in the figure's units. It leaves room for dots, and gives a lone point a size.
 pub fn Bounds.frame(self, side: Size, padding: F64) -> Frame {
-  extent = max(@high.x - @low.x, @high.y - @low.y) + 2.0 * padding
+  extent = @longer_side() + 2.0 * padding
   Frame {
     centre: @centre(),
     middle: Point { x: F64(side) / 2.0, y: F64(side) / 2.0 },
@@ -114,9 +116,10 @@ pub data Area { middle: Point, width: F64, height: F64 }
 
 // Makes a figure and its padding as large as fits, without stretching it.
 pub fn Bounds.fit(self, area: Area, padding: F64) -> Frame {
+  require @longer_side() > 0.0 or padding > 0.0
+
   (width, height) = (@high.x - @low.x + 2.0 * padding, @high.y - @low.y + 2.0 * padding)
-  is_point = width == 0.0 and height == 0.0
-  scale = if is_point { 1.0 } else { min(area.width / width, area.height / height) }
+  scale = min(area.width / width, area.height / height)
   Frame { centre: @centre(), middle: area.middle, scale }
 }
 

@@ -18,7 +18,7 @@ const fine = Tuning { on_x: Pull { shift: 14 }, on_y: Pull { shift: 14 } }
 const steps_per_swing = 102_944  // 2π << 14
 const step_cost = 40             // In thousandths of a rate, so rate 1 takes 25 steps in a tick.
 pub const ticks_per_turn = 4118  // steps_per_swing / 25
-const size_shift = 23            // The largest swing is under 1 << 30, half of the integer range.
+pub const size_shift = 23        // The largest swing is under 1 << 30, half of the integer range.
 
 // It takes ln 2 << 14 dampings to halve a swing. To do that in one turn takes 2.758 in each tick.
 const damping_shift = 14

@@ -23,6 +23,10 @@ pub fn each_line(figure: Figure, visit: fn(Point, Point)) {
   })
 }
 
+// A pendulum of size 100 starts 100 from the centre, and a path that's under 0.1 each way counts as
+// never moving. Pendulums that cancel leave less than that in rounding errors.
+pub fn is_still(path: Bounds) -> Bool { 10.0 * path.longer_side() < F64(1 << pen.size_shift) }
+
 // The pen is run twice, first to measure its path, so that a long one takes no more memory.
 pub fn draw(figure: Figure, side: Size, medium: Medium) -> Canvas {
   var bounds = Bounds(point_of(figure.start())), length = 0.0, lines = 0
@@ -32,14 +36,14 @@ pub fn draw(figure: Figure, side: Size, medium: Medium) -> Canvas {
     lines += 1
   })
 
-  frame = bounds.frame(side, 1.0)
   var sheet = Canvas(side, side), drawn = 0
   widest = max(1.0, widest_line * F64(side))
-  if length == 0.0 {  // The pendulums cancel each other.
-    sheet.dot(frame.place(point_of(figure.start())), widest, 0.0)
+  if is_still(bounds) {
+    sheet.dot(Point { x: F64(side) / 2.0, y: F64(side) / 2.0 }, widest, 0.0)
     return sheet
   }
 
+  frame = bounds.frame(side, 1.0)
   width = min(widest, medium.most_cover * F64(side * side) / (length * frame.scale))
   each_line(figure, (from, to) => {
     sheet.line(frame.place(from), frame.place(to), width, F64(drawn) / F64(lines))

@@ -48,6 +48,11 @@ pub fn figure_layers(figure: Figure, setup: Setup) -> List<Layer> {
     ticks += 1
   })
 
+  if plot.is_still(bounds) {
+    no_length = Stroke(setup.paper.middle()).finish()
+    return List.filled_by(setup.pens, index => Layer { pen: index + 1, marks: :stroke(no_length) })
+  }
+
   frame = bounds.fit(for_nib(inside_margins(setup), setup), 0.0)
   var layers = List<Layer>(), line = Stroke(spot_of(frame.place(start))), done = 0
   each_line(figure, (from, to) => {

@@ -113,10 +113,10 @@ test "a figure is drawn still just if it's under 0.1 each way" (parts: [(Swing, 
 }
 
 test "the limit is on the width and the height, and not the diagonal" {
-  // At size 15 a pendulum creeps 0.094, and at 16 it creeps 0.1005.
-  (across, up) = (each(15, 16), each(15, 16))
+  // In its 102 steps, a pendulum of size 16 creeps 0.0996, and one of 17 creeps 0.106.
+  (across, up) = (each(16, 17), each(16, 17))
   figure = Figure { ..figure_of("x:0.001:{across}:90 y:0.001:{up}:90"), half_life: none }
-  expect is_drawn_still(figure) == (across == 15 and up == 15)
+  expect is_drawn_still(figure) == (across == 16 and up == 16)
 }
 
 fn closed_orbit(shifts: Str, x: i32, y: i32) -> ClosedOrbit {
