@@ -33,7 +33,7 @@ The owner has settled these:
 ## Other rules
 - Shifts round down, so an orbit's centre is usually off the origin, and far off for a large shift.
 - A period that equals the budget counts as closed.
-- An unresolved orbit is an answer, so `orbit` and `hunt` exit with 0. It's never drawn.
+- An unresolved orbit is an answer, so without `-o`, `orbit` and `hunt` exit with 0. It's never drawn.
 - With `-o` and nothing to draw, a command prints its usual text, says on standard error that nothing
   was saved to that file, leaves any file as it was, and exits with 1.
 - `--help` only prints the help, even with `-o`. If `-o` is given twice, the last one counts.

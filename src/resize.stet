@@ -45,8 +45,6 @@ proof fn smaller_fits(
 ) {
   require small.is_at_most(large), (place - middle).abs() * large.part <= leeway * large.whole
   claim (small.moved(place, middle) - middle).abs() <= leeway
-
-  prove (place - middle).abs() * small.part <= leeway * small.whole
 }
 
 fn Factor.placed(self, circle: Circle, radius: Microns, setup: Setup) -> Circle {
