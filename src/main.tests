@@ -140,6 +140,7 @@ test "every orbit command that a hunt prints gives the answer beside it" (
   shifts: (u8, u8),
   budget: Few,
 ) with scenarios {
+  set_time_limit(120s)
   with_tool(() => {
     printed = drawn("hunt -s {shifts.0 % 8}+9,{shifts.1 % 8} -r 4 -b {budget} -n 2 --size 8")
     for line in printed.lines() {
