@@ -15,6 +15,8 @@ test "step walks forward, and back again" with scenarios {
     expect run_command("step 10 -7 -s 1,2 -n 3") == CommandResult { stdout: "14 -4\n16 0\n16 4\n" }
     expect run_command("step 16 4 -s 1,2 -n 3 --back")
       == CommandResult { stdout: "16 0\n14 -4\n10 -7\n" }
+    expect run_command("step -32 -32 -s 0-3,1-4 -n 3 --back")
+      == CommandResult { stdout: "-47 -18\n-44 3\n-24 22\n" }
   })
 }
 
@@ -24,6 +26,12 @@ test "step stops at the edge of the range" with scenarios {
       exit_code: 1,
       stdout: "2147483647 -1\n",
       stderr: "harmonograph: step 2 leaves the 32-bit range\n",
+    }
+
+    expect run_command("step 2147483600 -20 -s 0,31 -n 5") == CommandResult {
+      exit_code: 1,
+      stdout: "2147483620 -20\n2147483640 -20\n",
+      stderr: "harmonograph: step 3 leaves the 32-bit range\n",
     }
   })
 }
@@ -36,6 +44,24 @@ test "orbit reports a period, or why there is none" with scenarios {
     expect run_command("orbit -2147483648 0 -s 0,0")
       == CommandResult { stdout: "unresolved: step 3 leaves the 32-bit range\n" }
   })
+}
+
+test "orbit draws the snowflake in the terminal" with scenarios {
+  picture = """
+    period 2106
+    ........⢠⡔⢢⡄........
+    ....⡞⠉⠖⡾⢏⠁⠈⣹⢷⠶⠍⢳....
+    ...⣠⣏⣀.⣷⣚⡧⢼⣓⣿⢀⣀⣹⣄...
+    .⡖⠛⠋⠳⡞⣽⣼⢻⣯⣽⡟⣧⣯⢳⠞⠙⠛⢦.
+    .⠙⣇⡠⣤⣯⣟⣛⡗⠉⠉⢺⣛⣻⣽⣤⢄⣹⠋.
+    .⣠⣏⠑⠛⣟⣯⣭⡧⣀⣀⢼⣭⣽⣻⠛⠊⢹⣄.
+    .⠳⣤⣄⡴⢧⣻⢻⣼⣟⣻⣧⡟⣟⡼⢦⣠⣤⠼.
+    ...⠙⣏⠉⠁⣿⢭⡗⢺⡭⢿.⠉⣹⠋...
+    ....⢧⣐⠶⢷⣏⡀⢀⣱⡾⠴⣀⡼....
+    ........⠘⠣⠜⠃........
+
+    """
+  with_tool(() => { expect drawn("orbit 7 -8 -s 0-3,1-4 --size 40") == picture })
 }
 
 // The width and height in a saved PNG's header.
@@ -95,6 +121,64 @@ test "hunt adds up its tunings, and counts a repeated one once" with scenarios {
   with_tool(() => {
     expect run_command("hunt -s 0,0 -s 4,4 -s 0,0 -r 1 -b 3 -n 0")
       == CommandResult { stdout: summary }
+  })
+}
+
+test "the default hunt lists the catalog's best ornaments" with scenarios {
+  set_time_limit(120s)
+  report = """
+    tunings            253
+    starting points    1,068,925
+    steps              3,289,937
+    closed orbits      25,522
+    longest period     101,746
+    unresolved starts  0
+
+    1. score 1060, period 2106: orbit -32 -32 -s 0-3,1-4
+    2. score 751, period 530: orbit -2 -32 -s 0+2,1-5
+    3. score 748, period 1130: orbit -1 -32 -s 0+6,0-6
+
+    """
+  with_tool(() => {
+    expect run_command("hunt -n 3 -o best.png") == CommandResult { stdout: report }
+    expect png_size("best.png") == (1200, 1200)
+  })
+}
+
+test "a hunt counts the starts of an orbit that wanders for more than its budget" with scenarios {
+  set_time_limit(120s)
+  summary = """
+    tunings            1
+    starting points    1,050,625
+    steps              10,651,820
+    closed orbits      574
+    longest period     1,644,173
+    unresolved starts  9
+      such as orbit 510 -487 -s 6+21,0+8 -b 3000000 (unresolved: no return within 3,000,000 steps)
+
+    """
+  with_tool(() => {
+    expect run_command("hunt -s 6+21,0+8 -r 512 -b 3000000 -n 0")
+      == CommandResult { stdout: summary }
+  })
+}
+
+test "a caption's command has a budget only if its period is over the default" with scenarios {
+  report = """
+    tunings            1
+    starting points    9
+    steps              1,572,878
+    closed orbits      4
+    longest period     1,048,580
+    unresolved starts  0
+
+    1. score 120, period 1048580: orbit -1 -1 -s 0,19 -b 1048580
+    2. score 120, period 524296: orbit -1 1 -s 0,19
+
+    """
+  with_tool(() => {
+    expect run_command("hunt -s 0,19 -s 0,19 -r 1 -b 2000000 -n 2 --size 16 -o long.png")
+      == CommandResult { stdout: report }
   })
 }
 
@@ -204,6 +288,14 @@ test "a wrong command line exits with 2" with scenarios {
   )
   with_tool(() => {
     expect run_command(arguments) is CommandResult { exit_code: 2, stdout: "", .. }
+  })
+}
+
+test "--seed with pendulums is reported before a plot's option without an SVG" with scenarios {
+  with_tool(() => {
+    outcome = run_command("draw cw:1 --seed 3 --pens 2")
+    expect outcome.exit_code == 2 and outcome.stdout == ""
+    expect outcome.stderr.contains("give pendulums or --seed, but not both")
   })
 }
 
@@ -358,6 +450,9 @@ test "a gallery that's refused still has the usual text, and leaves the file alo
   (search, options, word) = each(
     ("-s 0-3,1-4 -r 8 -n 3", "--paper 49x100", "cells"),
     ("-s 0,19 -s 19,0 -r 1 -n 2", "", "circles"),  // Neither of these is too long by itself.
+    // Where several reasons apply, circles come before cells, and cells before --dot.
+    ("-s 0,19 -s 19,0 -r 1 -n 2", "--paper 20x20 --margin 5 --dot 10", "circles"),
+    ("-s 0-3,1-4 -r 8 -n 2", "--paper 20x20 --margin 5 --dot 10", "cells"),
   )
   with_tool(() => {
     write_file("a.svg", "old")
