@@ -107,24 +107,48 @@ PlotOptions is cli.Cli {
 
 fn refuse(message: LogLine) -> never { fail cli.invalid("harmonograph", message) }
 
-// Returns none if the output isn't an SVG.
-fn PlotOptions.setup(self, out: cli.File?, size: Side?, dot: Diameter?) -> Setup? {
-  if not (out is some(file) and file.text().lower_ascii().ends_with(".svg")) {
-    if @paper is not none { refuse("--paper needs -o FILE.svg") }
-    if @margin is not none { refuse("--margin needs -o FILE.svg") }
-    if @nib is not none { refuse("--nib needs -o FILE.svg") }
-    if @pens is not none { refuse("--pens needs -o FILE.svg") }
-    if dot is not none { refuse("--dot needs -o FILE.svg") }
-    return none
-  }
+// Where a drawing goes. With no size, a picture is fitted to the terminal when it's drawn.
+type Destination =
+  | terminal(size: Side?)
+  | png(file: cli.File, side: Side)
+  | plot(file: cli.File, setup: Setup)
 
-  if size is not none {
-    refuse("--size isn't for an SVG, which has the size of its --paper")
+spec fn Destination.file(self) -> cli.File? {
+  match self {
+    :terminal(_) => none
+    :png(file, _) | :plot(file, _) => file
   }
+}
 
+fn PlotOptions.setup(self, dot: Diameter?) -> Setup {
   (sheet, margin) = (@paper else paper.a4, @margin else 15)
   if not sheet.has_room(margin) { refuse("--margin has to leave 10 mm of the paper each way") }
   Setup { paper: sheet, margin, nib: @nib else 0.3, pens: @pens else 1, dot }
+}
+
+// Refuses any option that doesn't suit the destination.
+fn destination_of(
+  out: cli.File?,
+  size: Side?,
+  plot_options: PlotOptions,
+  dot: Diameter?,
+) -> Destination {
+  claim if succeeds { result.file() == out }
+
+  if out is some(file) and file.text().lower_ascii().ends_with(".svg") {
+    if size is not none {
+      refuse("--size isn't for an SVG, which has the size of its --paper")
+    }
+
+    return :plot(file, plot_options.setup(dot))
+  }
+
+  if plot_options.paper is not none { refuse("--paper needs -o FILE.svg") }
+  if plot_options.margin is not none { refuse("--margin needs -o FILE.svg") }
+  if plot_options.nib is not none { refuse("--nib needs -o FILE.svg") }
+  if plot_options.pens is not none { refuse("--pens needs -o FILE.svg") }
+  if dot is not none { refuse("--dot needs -o FILE.svg") }
+  if out is some(file) { :png(file, size else default_pixels) } else { :terminal(size) }
 }
 
 type LeftRange { steps: Int }
@@ -138,8 +162,11 @@ spec fn has_saved(out: cli.File?) -> Bool {
 }
 
 // With -o this is a failure, or a script would take an earlier picture for a new one.
-fn draw_nothing(out: cli.File?) {
-  if out is some(file) { fail NotSaved { file } }
+fn draw_nothing(destination: Destination) {
+  match destination {
+    :terminal(_) => {}
+    :png(file, _) | :plot(file, _) => fail NotSaved { file }
+  }
 }
 
 // The side of the largest Braille picture that fits the terminal, with a few lines to spare.
@@ -149,17 +176,9 @@ fn fitting_dots() -> Size {
   Side.of(min(2 * columns, 4 * (rows - 3))) else default_dots
 }
 
-fn default_side(out: Path?) -> Size {
-  if out is none { fitting_dots() } else { default_pixels }
-}
+fn print_picture(sheet: Canvas) { Console.print(braille.render(sheet)) }
 
-fn show(sheet: Canvas, out: Path?) {
-  if out is some(file) {
-    io.save(file, palette.to_png(sheet))
-  } else {
-    Console.print(braille.render(sheet))
-  }
-}
+fn save_picture(file: Path, sheet: Canvas) { io.save(file, palette.to_png(sheet)) }
 
 fn save_plot(file: Path, setup: Setup, layers: [Layer]) {
   io.save_with(file, add => svg.write(setup, layers, add))
@@ -173,9 +192,14 @@ fn invented_pendulums(seed: Int?) -> List<Pendulum> {
   pendulums
 }
 
-fn run_draw(options: DrawOptions, plotting: Setup?) {
+fn run_draw(options: DrawOptions, plot_options: PlotOptions) {
   claim if succeeds { has_saved(options.out) }
 
+  if options.seed is not none and not options.pendulums.is_empty() {
+    refuse("give pendulums or --seed, but not both")
+  }
+
+  destination = destination_of(options.out, options.size, plot_options, none)
   pendulums = if options.pendulums.is_empty() {
     invented_pendulums(options.seed)
   } else {
@@ -184,55 +208,57 @@ fn run_draw(options: DrawOptions, plotting: Setup?) {
 
   half_life: HalfLife? = if options.undamped { none } else { options.half_life }
   figure = Figure { pendulums, turns: options.turns, half_life }
-  out = options.out?.path()
-  if out is some(file) and plotting is some(setup) {
-    save_plot(file, setup, plotter.figure_layers(figure, setup))
-    return
+  match destination {
+    :terminal(size) => print_picture(plot.draw(figure, size else fitting_dots(), :braille))
+    :png(file, side) => save_picture(file.path(), plot.draw(figure, side, :png))
+    :plot(file, setup) => save_plot(file.path(), setup, plotter.figure_layers(figure, setup))
   }
-
-  medium: plot.Medium = if out is none { :braille } else { :png }
-  show(plot.draw(figure, options.size else default_side(out), medium), out)
 }
 
-fn run_hunt(options: HuntOptions, plotting: Setup?) {
+fn run_hunt(options: HuntOptions, plot_options: PlotOptions) {
   claim if succeeds { has_saved(options.out) }
 
+  destination = destination_of(options.out, options.size, plot_options, options.dot)
   tunings = if options.shifts.is_empty() { hunt.catalog() } else { Set.of(options.shifts).keys() }
   findings = hunt.hunt(tunings, options.radius, options.budget, options.top)
   Console.print(findings.summary(options.budget))
-  if findings.best.is_empty() { return draw_nothing(options.out) }
+  if findings.best.is_empty() { return draw_nothing(destination) }
 
-  out = options.out?.path()
-  side = options.size else default_side(out)
   Console.print("")
-  for index, ornament in findings.best {
-    Console.print(ornament.caption(index + 1))
-    if out is none { show(portrait.draw(ornament.orbit, side), none) }
-  }
-
-  file = out else return
+  captions = List.filled_by(findings.best.size, index => findings.best[index].caption(index + 1))
   orbits = findings.best.map(one => one.orbit)
-  if plotting is some(setup) {
-    save_plot(file, setup, plotter.gallery_layers(orbits, setup))
-  } else {
-    io.save(file, portrait.gallery(orbits, side))
+  match destination {
+    :terminal(size) => {
+      side = size else fitting_dots()
+      for index, closed in orbits {
+        Console.print(captions[index])
+        print_picture(portrait.draw(closed, side))
+      }
+    }
+    :png(file, side) => {
+      Console.print(captions.join("\n"))
+      io.save(file.path(), portrait.gallery(orbits, side))
+    }
+    :plot(file, setup) => {
+      Console.print(captions.join("\n"))
+      save_plot(file.path(), setup, plotter.gallery_layers(orbits, setup))
+    }
   }
 }
 
-fn run_orbit(start: State, options: OrbitOptions, plotting: Setup?) {
+fn run_orbit(start: State, options: OrbitOptions, plot_options: PlotOptions) {
   claim if succeeds { has_saved(options.out) }
 
+  destination = destination_of(options.out, options.size, plot_options, options.dot)
   fate = orbit.fate_of(options.shifts, start, options.budget)
   Console.print("{fate}")
-  :closed(period) = fate else return draw_nothing(options.out)
+  :closed(period) = fate else return draw_nothing(destination)
   closed = ClosedOrbit { tuning: options.shifts, start, period }
-  out = options.out?.path()
-  if out is some(file) and plotting is some(setup) {
-    save_plot(file, setup, plotter.orbit_layers(closed, setup))
-    return
+  match destination {
+    :terminal(size) => print_picture(portrait.draw(closed, size else fitting_dots()))
+    :png(file, side) => save_picture(file.path(), portrait.draw(closed, side))
+    :plot(file, setup) => save_plot(file.path(), setup, plotter.orbit_layers(closed, setup))
   }
-
-  show(portrait.draw(closed, options.size else default_side(out)), out)
 }
 
 fn run_step(start: State, options: StepOptions) {
@@ -257,23 +283,15 @@ fn run(command: Command) {
   claim if succeeds { has_saved(command.out()) }
 
   match command {
-    :draw(options, plotting) => run_draw(options, plotting.setup(options.out, options.size, none))
-    :hunt(options, plotting) =>
-      run_hunt(options, plotting.setup(options.out, options.size, options.dot))
-    :orbit(x, y, options, plotting) =>
-      run_orbit(State { x, y }, options, plotting.setup(options.out, options.size, options.dot))
+    :draw(options, plot_options) => run_draw(options, plot_options)
+    :hunt(options, plot_options) => run_hunt(options, plot_options)
+    :orbit(x, y, options, plot_options) => run_orbit(State { x, y }, options, plot_options)
     :step(x, y, options) => run_step(State { x, y }, options)
   }
 }
 
 fn main() -> u8 {
   command = cli.read<Command>("harmonograph") catch e { return cli.report(e) }
-  if command is :draw(options, _)
-      and options.seed is not none
-      and not options.pendulums.is_empty() {
-    return cli.report(cli.invalid("harmonograph", "give pendulums or --seed, but not both"))
-  }
-
   run(command) catch e {
     return match e {
       cli.Error(mistake) => cli.report(mistake)
