@@ -6,11 +6,11 @@ import ./hunt
 import ./invent
 import ./orbit { Budget, default_budget }
 import ./oscillator { State, Tuning }
+import ./painter
 import ./palette
 import ./paper { Diameter, Margin, Nib, Paper, Pens, Setup }
 import ./pen { Figure, HalfLife, Turns }
 import ./pendulum { Pendulum }
-import ./plot
 import ./plotter
 import ./portrait
 import ./survey { ClosedOrbit }
@@ -209,8 +209,8 @@ fn run_draw(options: DrawOptions, plot_options: PlotOptions) {
   half_life: HalfLife? = if options.undamped { none } else { options.half_life }
   figure = Figure { pendulums, turns: options.turns, half_life }
   match destination {
-    :terminal(size) => print_picture(plot.draw(figure, size else fitting_dots(), :braille))
-    :png(file, side) => save_picture(file.path(), plot.draw(figure, side, :png))
+    :terminal(size) => print_picture(painter.draw(figure, size else fitting_dots(), :braille))
+    :png(file, side) => save_picture(file.path(), painter.draw(figure, side, :png))
     :plot(file, setup) => save_plot(file.path(), setup, plotter.figure_layers(figure, setup))
   }
 }

@@ -2,7 +2,7 @@
 import ./canvas { Canvas, Pixel }
 import ./png { Color, Run }
 
-const paper: [F32; 3] = [13.0, 14.0, 28.0]
+const background: [F32; 3] = [13.0, 14.0, 28.0]
 
 // Gold, coral, violet and turquoise, evenly spaced from shade 0 to shade 1.
 const inks: [[F32; 3]; 4] = [
@@ -24,17 +24,17 @@ fn color_of(pixel: Pixel) -> Color {
   var color = [u8(0); 3]
   for channel in 0..3 {
     ink = blend(inks[index][channel], inks[index + 1][channel], position - F32(index))
-    color[channel] = u8(blend(paper[channel], ink, cover).round().to_int_clamped(0, 255))
+    color[channel] = u8(blend(background[channel], ink, cover).round().to_int_clamped(0, 255))
   }
 
   color
 }
 
-const paper_color = color_of(Pixel {})
+const background_color = color_of(Pixel {})
 
-pub fn add_paper(pixels: Int, edit runs: List<Run>) {
+pub fn add_background(pixels: Int, edit runs: List<Run>) {
   for done in 0..pixels by 255 {
-    runs.push(Run { color: paper_color, length: u8(min(pixels - done, 255)) })
+    runs.push(Run { color: background_color, length: u8(min(pixels - done, 255)) })
   }
 }
 
@@ -43,12 +43,12 @@ pub fn add_runs(row: [Pixel], edit runs: List<Run>) {
   var done = 0
   for at, pixel in row {
     if pixel.ink == 0.0 { continue }
-    add_paper(at - done, edit runs)
+    add_background(at - done, edit runs)
     runs.push(Run { color: color_of(pixel), length: 1 })
     done = at + 1
   }
 
-  add_paper(row.size - done, edit runs)
+  add_background(row.size - done, edit runs)
 }
 
 pub fn to_png(sheet: Canvas) -> List<u8> {

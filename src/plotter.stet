@@ -5,7 +5,7 @@ import ./orbit
 import ./oscillator { State }
 import ./paper { Circle, Hundredths, Microns, Pens, Setup, Spot, microns_per_mm }
 import ./pen { Figure }
-import ./plot { each_line, point_of }
+import ./pen_path
 import ./portrait
 import ./resize { are_as_asked }
 import ./stroke { Stroke }
@@ -41,21 +41,21 @@ fn between(from: Point, to: Point, share: F64) -> Point {
 
 // Gives each pen one stroke, for an equal span of the time.
 pub fn figure_layers(figure: Figure, setup: Setup) -> List<Layer> {
-  start = point_of(figure.start())
+  start = pen_path.start_of(figure)
   var bounds = Bounds(start), ticks = 0
-  each_line(figure, (_, to) => {
+  pen_path.each_line(figure, (_, to) => {
     bounds.include(to)
     ticks += 1
   })
 
-  if plot.is_still(bounds) {
+  if pen_path.is_still(bounds) {
     no_length = Stroke(setup.paper.middle()).finish()
     return List.filled_by(setup.pens, index => Layer { pen: index + 1, marks: :stroke(no_length) })
   }
 
   frame = bounds.fit(for_nib(inside_margins(setup), setup), 0.0)
   var layers = List<Layer>(), line = Stroke(spot_of(frame.place(start))), done = 0
-  each_line(figure, (from, to) => {
+  pen_path.each_line(figure, (from, to) => {
     // A span may end partway through a tick, so this time is in ticks times the number of pens.
     pen = layers.size + 1
     time_left = pen * ticks - done * setup.pens
@@ -74,7 +74,7 @@ pub fn figure_layers(figure: Figure, setup: Setup) -> List<Layer> {
 
 const most_circles = 1_000_000
 const least_cell_mm = 10
-const circle_radius = 0.4  // In states. It's two thirds of a portrait's dot.
+const circle_radius = 0.4  // In states. It's two thirds of the radius in a portrait.
 
 pub type Refusal = too_many_circles(Int) | small_cells | large_dot(largest: Hundredths)
 
@@ -109,12 +109,13 @@ fn states_of(closed: ClosedOrbit) -> List<State> {
 // The pen whose band of the palette has this shade. The very end belongs to the last.
 fn pen_for(shade: F64, pens: Pens) -> Pens { (shade * F64(pens)).to_int_clamped(0, pens - 1) + 1 }
 
-data Dot { pen: Pens, circle: Circle }
+// A circle, and the pen that's to draw it.
+data PenCircle { pen: Pens, circle: Circle }
 
-// A dot for each state, with all its ink in the area. Its size follows the ornament's.
-fn dots_of(closed: ClosedOrbit, area: Area, setup: Setup) -> List<Dot> {
+// A circle for each state, with all its ink in the area. Its size follows the ornament's.
+fn pen_circles_of(closed: ClosedOrbit, area: Area, setup: Setup) -> List<PenCircle> {
   claim if closed.is_true(closed.period) { result.size == closed.period }
-  claim every dot in result { dot.pen <= setup.pens and dot.circle.radius > 0 }
+  claim every one in result { one.pen <= setup.pens and one.circle.radius > 0 }
 
   lens = Lens(closed.tuning)
   (bounds, band) = portrait.measure(closed, lens)
@@ -122,37 +123,37 @@ fn dots_of(closed: ClosedOrbit, area: Area, setup: Setup) -> List<Dot> {
   radius = max(rounded(circle_radius * frame.scale), 1)  // A plotter would skip a radius of 0.
   states_of(closed).map(state => {
     point = lens.view(state)
-    Dot {
+    PenCircle {
       pen: pen_for(band.share(point), setup.pens),
       circle: Circle { centre: spot_of(frame.place(point)), radius },
     }
   })
 }
 
-// The dots of the pens up to this one are those of the earlier pens, and its own.
-proof fn one_more_pen(dots: [Dot], pen: Int) {
+// The circles of the pens up to this one are those of the earlier pens, and its own.
+proof fn one_more_pen(pen_circles: [PenCircle], pen: Int) {
   claim every circle: Circle {
-    dots.count(dot => dot.circle == circle and dot.pen < pen + 1)
-      == dots.count(dot => dot.circle == circle and dot.pen < pen)
-        + dots.filter(dot => dot.pen == pen).map(dot => dot.circle).count_of(circle)
+    pen_circles.count(one => one.circle == circle and one.pen < pen + 1)
+      == pen_circles.count(one => one.circle == circle and one.pen < pen)
+        + pen_circles.filter(one => one.pen == pen).map(one => one.circle).count_of(circle)
   }
 }
 
-fn layers_of(dots: [Dot], pens: Pens) -> List<Layer> {
+fn layers_of(pen_circles: [PenCircle], pens: Pens) -> List<Layer> {
   claim every circle: Circle {
     result.sum(layer => layer.times_drawn(circle))
-      == dots.count(dot => dot.circle == circle and dot.pen <= pens)
+      == pen_circles.count(one => one.circle == circle and one.pen <= pens)
   }
 
   var layers = List<Layer>()
   for pen in 1..pens + 1 {
     invariant every circle: Circle {
       layers.sum(layer => layer.times_drawn(circle))
-        == dots.count(dot => dot.circle == circle and dot.pen < pen)
+        == pen_circles.count(one => one.circle == circle and one.pen < pen)
     }
 
-    proof one_more_pen(dots, pen)
-    circles = dots.filter(dot => dot.pen == pen).map(dot => dot.circle)
+    proof one_more_pen(pen_circles, pen)
+    circles = pen_circles.filter(one => one.pen == pen).map(one => one.circle)
     if not circles.is_empty() {
       layers.push(Layer { pen, marks: :circles(tour.ordered(circles)) })
     }
@@ -167,7 +168,7 @@ pub fn orbit_layers(closed: ClosedOrbit, setup: Setup) -> List<Layer> {
 
   check_circles(closed.period)
   check_dot(setup)
-  resize.resized(layers_of(dots_of(closed, inside_margins(setup), setup), setup.pens), setup)
+  resize.resized(layers_of(pen_circles_of(closed, inside_margins(setup), setup), setup.pens), setup)
 }
 
 const filled_share = 0.9  // Of a cell's side.
@@ -198,8 +199,11 @@ pub fn gallery_layers(orbits: [ClosedOrbit], setup: Setup) -> List<Layer> {
   claim if fails Refusal.large_dot(_) { setup.is_dot_too_wide() }
 
   check_circles(orbits.sum(closed => closed.period))
-  var dots = List<Dot>()
-  for index, cell in cells(orbits.size, setup) { dots.append(dots_of(orbits[index], cell, setup)) }
+  var pen_circles = List<PenCircle>()
+  for index, cell in cells(orbits.size, setup) {
+    pen_circles.append(pen_circles_of(orbits[index], cell, setup))
+  }
+
   check_dot(setup)
-  resize.resized(layers_of(dots, setup.pens), setup)
+  resize.resized(layers_of(pen_circles, setup.pens), setup)
 }

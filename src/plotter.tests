@@ -1,3 +1,4 @@
+import ./painter
 import ./paper { Diameter, Paper, a4 }
 import ./pendulum { Pendulum, Swing }
 import ./plain
@@ -83,8 +84,8 @@ test "a figure that never moves gives strokes of no length at the centre" {
 fn is_drawn_still(figure: Figure) -> Bool {
   (setup, nothing) = (Setup { ..usual, pens: 2 }, figure_of(""))
   is_still = figure_layers(figure, setup) == figure_layers(nothing, setup)
-  for medium in plot.Medium.all {
-    expect (plot.draw(figure, 9, medium) == plot.draw(nothing, 9, medium)) == is_still
+  for medium in painter.Medium.all {
+    expect (painter.draw(figure, 9, medium) == painter.draw(nothing, 9, medium)) == is_still
   }
 
   is_still

@@ -65,6 +65,6 @@ pub fn gallery(orbits: [ClosedOrbit], least_width: Size) -> List<u8> {
       runs.extend(tile.runs[tile.bounds[y % side]..tile.bounds[y % side + 1]])
     }
 
-    palette.add_paper(width - shelf.size * side, edit runs)
+    palette.add_background(width - shelf.size * side, edit runs)
   })
 }

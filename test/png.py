@@ -5,7 +5,7 @@ import struct
 import subprocess
 import zlib
 
-PAPER = bytes([13, 14, 28])
+BACKGROUND = bytes([13, 14, 28])
 
 
 def read_rows(name):
@@ -32,5 +32,5 @@ for size in [*range(8, 95), 1200]:
     command = f"orbit 3 3 -s 4,4 --size {size} -o dot.png"
     subprocess.run([os.environ["PROGRAM"], *command.split()], check=True, stdout=subprocess.DEVNULL)
     rows = read_rows("dot.png")
-    assert len(rows) == size and rows[0] == PAPER * size
-    assert rows[size // 2][size // 2 * 3 :][:3] != PAPER
+    assert len(rows) == size and rows[0] == BACKGROUND * size
+    assert rows[size // 2][size // 2 * 3 :][:3] != BACKGROUND
