@@ -61,7 +61,18 @@ pub data Setup {
 
 pub fn Setup.nib_microns(self) -> Int { 10 * @nib.units }
 
-// Whether the nib stays inside the margins as it goes round a circle.
+// The width and height inside the margins.
+pub data Room { width: Microns, height: Microns }
+
+pub fn Setup.room(self) -> Room {
+  Room {
+    width: microns_per_mm * (@paper.width - 2 * @margin),
+    height: microns_per_mm * (@paper.height - 2 * @margin),
+  }
+}
+
+// Whether the nib stays inside the margins as it goes round a circle. This judges the code that
+// lays a plot out, so it doesn't share `room` with it.
 pub fn Setup.holds(self, centre: Spot, radius: Microns) -> Bool {
   clearance = microns_per_mm * @margin + @nib_microns() / 2 + radius
   clearance <= centre.x <= microns_per_mm * @paper.width - clearance
@@ -72,7 +83,8 @@ pub fn radius_of(diameter: Diameter) -> Microns { 5 * diameter.units }
 
 // The diameter of the largest circle whose ink fits between the margins.
 pub fn Setup.largest_dot(self) -> Hundredths {
-  Hundredths.units(100 * (min(@paper.width, @paper.height) - 2 * @margin) - @nib.units)
+  room = @room()
+  Hundredths.units((min(room.width, room.height) - @nib_microns()) / 10)
 }
 
 // The dot and the nib together are more than the room between the margins, one way or the other.

@@ -20,11 +20,11 @@ fn rounded(length: F64) -> Microns {
 fn spot_of(point: Point) -> Spot { Spot { x: rounded(point.x), y: rounded(point.y) } }
 
 fn inside_margins(setup: Setup) -> Area {
-  (width, height) = (setup.paper.width, setup.paper.height)
+  (middle, room) = (setup.paper.middle(), setup.room())
   Area {
-    middle: Point { x: F64(microns_per_mm * width) / 2.0, y: F64(microns_per_mm * height) / 2.0 },
-    width: F64(microns_per_mm * (width - 2 * setup.margin)),
-    height: F64(microns_per_mm * (height - 2 * setup.margin)),
+    middle: Point { x: F64(middle.x), y: F64(middle.y) },
+    width: F64(room.width),
+    height: F64(room.height),
   }
 }
 

@@ -1,6 +1,6 @@
 // Gives a plot's circles the diameter that --dot asks for. If their ink would then cross a margin,
 // their centres all move toward the paper's centre, just far enough.
-import ./paper { Circle, Microns, Setup, Spot, microns_per_mm }
+import ./paper { Circle, Microns, Setup, Spot }
 import ./svg { Layer }
 
 // A distance from the paper's centre keeps `part` of each `whole`.
@@ -69,9 +69,9 @@ fn factor_for(circles: [Circle], radius: Microns, setup: Setup) -> Factor {
     }
   }
 
-  middle = setup.paper.middle()
-  lost = microns_per_mm * setup.margin + setup.nib_microns() / 2 + radius
-  leeway = Spot { x: middle.x - lost, y: middle.y - lost }
+  (middle, room) = (setup.paper.middle(), setup.room())
+  ink_radius = radius + setup.nib_microns() / 2
+  leeway = Spot { x: room.width / 2 - ink_radius, y: room.height / 2 - ink_radius }
   across = fitting(circles.map(circle => circle.centre.x), middle.x, leeway.x)
   down = fitting(circles.map(circle => circle.centre.y), middle.y, leeway.y)
   factor = if across.is_at_most(down) { across } else { down }
