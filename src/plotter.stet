@@ -76,6 +76,8 @@ const most_circles = 1_000_000
 const least_cell_mm = 10
 const circle_radius = 0.4  // In states. It's two thirds of the radius in a portrait.
 
+// If several apply, the user is told the first, so they're checked in this order. None of the
+// checks needs the circles to be laid out.
 pub type Refusal = too_many_circles(Int) | small_cells | large_dot(largest: Hundredths)
 
 pub Refusal is Shown {
@@ -199,11 +201,13 @@ pub fn gallery_layers(orbits: [ClosedOrbit], setup: Setup) -> List<Layer> {
   claim if fails Refusal.large_dot(_) { setup.is_dot_too_wide() }
 
   check_circles(orbits.sum(closed => closed.period))
+  areas = cells(orbits.size, setup)
+  check_dot(setup)
+
   var pen_circles = List<PenCircle>()
-  for index, cell in cells(orbits.size, setup) {
-    pen_circles.append(pen_circles_of(orbits[index], cell, setup))
+  for index, area in areas {
+    pen_circles.append(pen_circles_of(orbits[index], area, setup))
   }
 
-  check_dot(setup)
   resize.resized(layers_of(pen_circles, setup.pens), setup)
 }
