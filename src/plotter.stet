@@ -7,7 +7,7 @@ import ./paper { Circle, Hundredths, Microns, Pens, Setup, Spot, microns_per_mm 
 import ./pen { Figure }
 import ./pen_path
 import ./portrait
-import ./resize { are_as_asked }
+import ./resize { are_as_asked, are_circles }
 import ./stroke { Stroke }
 import ./survey { ClosedOrbit }
 import ./svg { Layer }
@@ -142,6 +142,7 @@ proof fn one_more_pen(pen_circles: [PenCircle], pen: Int) {
 }
 
 fn layers_of(pen_circles: [PenCircle], pens: Pens) -> List<Layer> {
+  claim are_circles(result)
   claim every circle: Circle {
     result.sum(layer => layer.times_drawn(circle))
       == pen_circles.count(one => one.circle == circle and one.pen <= pens)
@@ -165,6 +166,7 @@ fn layers_of(pen_circles: [PenCircle], pens: Pens) -> List<Layer> {
 }
 
 pub fn orbit_layers(closed: ClosedOrbit, setup: Setup) -> List<Layer> {
+  claim if succeeds { are_circles(result) }
   claim if succeeds { are_as_asked(result, setup) }
   claim fails == (closed.period > 1_000_000 or setup.is_dot_too_wide())
 
@@ -197,6 +199,7 @@ fn cells(count: Size, setup: Setup) -> List<Area> {
 
 pub fn gallery_layers(orbits: [ClosedOrbit], setup: Setup) -> List<Layer> {
   require orbits.size > 0
+  claim if succeeds { are_circles(result) }
   claim if succeeds { are_as_asked(result, setup) }
   claim if fails Refusal.large_dot(_) { setup.is_dot_too_wide() }
 

@@ -91,10 +91,15 @@ pub spec fn are_as_asked(layers: [Layer], setup: Setup) -> Bool {
   }
 }
 
+// None of the layers is a stroke.
+pub spec fn are_circles(layers: [Layer]) -> Bool {
+  every layer in layers { layer.marks is :circles(_) }
+}
+
 // The layers are those of the plot without --dot, so they keep its pens and its order.
 pub fn resized(take layers: List<Layer>, setup: Setup) -> List<Layer> {
-  proved require not setup.is_dot_too_wide()
-  claim are_as_asked(result, setup)
+  proved require are_circles(layers), not setup.is_dot_too_wide()
+  claim are_circles(result), are_as_asked(result, setup)
   claim result.size == (old layers).size and every n, layer in old layers {
     result[n].pen == layer.pen and result[n].circles().size == layer.circles().size
   }
