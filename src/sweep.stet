@@ -83,7 +83,7 @@ fn Sweep.is_ragged(self) -> Bool {
 // Finishes the paused traces whose orbits are known to pass through the window, and drops the rest.
 // If one of those is on such an orbit after all, a resumed trace goes over it again.
 fn Sweep.resume<T: Word>(edit self, plan: Plan) {
-  if not @open.any(one => one.is_paused()) { return }
+  if not @open.any(one => one.end is :paused(_)) { return }
   @open.retain(one => meets_window(plan, one))
   @open.append(tracer.resume<T>(plan, @open))
   @join(plan)

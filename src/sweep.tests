@@ -60,7 +60,8 @@ test "pausing lanes changes no answer" (
 
 test "paused traces are finished if their orbits meet the window, and dropped if not" {
   plan = Plan(tuned(each("0+1,0+2", "3+4,0+1")), 36, each(700, 100_000), tick: 16, patience: 0)
-  paused = sweep_ring<i32>(plan, 1, Ring { index: 0, count: 1 }).open.filter(one => one.is_paused())
+  paused =
+    sweep_ring<i32>(plan, 1, Ring { index: 0, count: 1 }).open.filter(one => one.end is :paused(_))
   expect paused.any(one => meets_window(plan, one))
     and not paused.all(one => meets_window(plan, one))
   expect check_plan(plan, each(1, 3)) is not none
@@ -78,7 +79,15 @@ test "a sweep gives up before its open traces take too much memory" {
   start = oscillator.State { x: 0, y: 0 }
   stops = List.filled(most_stops(plan), trace.Stop { state: start, after: 1 })
   var found = Sweep(1)
-  found.open.push(Trace { start, end: none, steps: 2, inside: 1, least: 0.0, most: 0.0, stops })
+  found.open.push(Trace {
+    start,
+    end: :given_up,
+    steps: 2,
+    inside: 1,
+    least: 0.0,
+    most: 0.0,
+    stops,
+  })
 
   expect found.join(plan) fails TooLong {}
 }

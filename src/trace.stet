@@ -5,10 +5,22 @@ import ./oscillator { State }
 pub data Stop { state: State, after: Int }
 pub data Piece { start: State, steps: Int }
 
+// Why a trace goes no further.
+pub type End =
+  | closed         // It came back to its own start.
+  | met(State)     // It came to the start of another trace.
+  | paused(State)  // It was long away from the section, and can be resumed from this state.
+  | given_up       // Its orbit then stays out of the window for more than a budget.
+
+// The end of a trace that has come to a start, which may be its own.
+pub fn arrival(start: State, reached: State) -> End {
+  if reached == start { :closed } else { :met(reached) }
+}
+
 // It has `steps` states, from the start up to but not including the end.
 pub data Trace {
   start: State,
-  end: State?,  // None if the orbit then stays out of the window for more than a budget.
+  end: End,
   steps: Int,
   inside: u32,  // How many of its states are in the window.
 
@@ -19,11 +31,20 @@ pub data Trace {
   stops: List<Stop>,
 }
 
-pub fn Trace.is_closed(self) -> Bool { @end == @start }
+pub fn Trace.is_closed(self) -> Bool { @end is :closed }
 
-// Only for when all of a sweep's traces are joined, since until then it may end where another
-// starts.
-pub fn Trace.is_paused(self) -> Bool { @end is not none and not @is_closed() }
+pub fn Trace.paused_at(self) -> State? {
+  if @end is :paused(state) { state } else { none }
+}
+
+// The state after its last, if the orbit is worth following there.
+pub fn Trace.next_state(self) -> State? {
+  match @end {
+    :closed => @start
+    :met(state) | :paused(state) => state
+    :given_up => none
+  }
+}
 
 pub fn Trace.add_pieces(self, edit pieces: List<Piece>) {
   var last = Stop { state: @start, after: 0 }
@@ -47,7 +68,7 @@ fn Trace.append(edit self, next: Trace) {
     @stops.push(Stop { state: stop.state, after: @steps + stop.after })
   }
 
-  @end = next.end
+  @end = if next.end is :met(reached) { arrival(@start, reached) } else { next.end }
   @steps += next.steps
   @inside += next.inside
   @least = min(@least, next.least)
@@ -58,7 +79,7 @@ fn Trace.append(edit self, next: Trace) {
 pub fn join(take traces: List<Trace>) -> List<Trace> {
   var by_start = Map<State, Size>()
   for index, trace in traces { by_start[trace.start] = index }
-  successors = traces.map(trace => by_start.get(try trace.end))
+  successors = traces.map(trace => by_start.get(try trace.next_state()))
   var has_predecessor = List.filled(traces.size, false)
   for successor in successors {
     if successor is some(index) { has_predecessor[index] = true }

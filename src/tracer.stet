@@ -17,7 +17,7 @@ import ./marks { Marks, Ring }
 import ./orbit { Budget }
 import ./oscillator { State, Tuning }
 import ./section { Section }
-import ./trace { Stop, Trace }
+import ./trace { End, Stop, Trace }
 import ./window { Radius }
 
 // When the starts run out, the few long traces that are left move to a crew that's quicker to step.
@@ -296,7 +296,7 @@ inline fn Crew.hire<T: Word, n>(
   }
 }
 
-inline fn Crew.retire<T: Word, n>(edit self, lane: masks.Lane64, end: State?, time: Int) -> Trace {
+inline fn Crew.retire<T: Word, n>(edit self, lane: masks.Lane64, end: End, time: Int) -> Trace {
   @busy &= ~(u64(1) << lane)
   edit walker = @walkers[lane]
   steps = time - walker.began
@@ -327,9 +327,9 @@ fn Crew.tick<T: Word, n, E>(edit self, plan: Plan, finished: fn(take Trace) fail
     // past that, while still over a lag from any next mark.
     away = @now - walker.quiet_since - 3 * plan.section.lag
     if away >= plan.budget {
-      finished(@retire(lane, none, walker.quiet_since + plan.section.lag + 1))
+      finished(@retire(lane, :given_up, walker.quiet_since + plan.section.lag + 1))
     } else if plan.patience is some(patience) and away >= patience {
-      finished(@retire(lane, state, @now))
+      finished(@retire(lane, :paused(state), @now))
     }
   })
 }
@@ -370,7 +370,8 @@ fn Crew.work<T: Word, n, E>(
     if @busy.count_ones() <= enough { return }
     each_lane(@run(course, tick, edit visited), lane => {
       at = @ends[lane]
-      end = plan.section.state_at(@columns[at].unsigned(), @rows[at].unsigned())
+      reached = plan.section.state_at(@columns[at].unsigned(), @rows[at].unsigned())
+      end = trace.arrival(@walkers[lane].start, reached)
 
       // The lane ran on to the end of the block.
       taken = at / n + 1
@@ -433,7 +434,7 @@ pub fn trace_ring<T: Word, E>(plan: Plan, ring: Ring, finished: fn(take Trace) f
 // Goes on from each paused trace, until it comes to the start of one of these or outruns the
 // budget.
 pub fn resume<T: Word>(plan: Plan, joined: [Trace]) -> List<Trace> {
-  ends = joined.filter_map(one => if one.is_paused() { one.end } else { none })
+  ends = joined.filter_map(one => one.paused_at())
   visited = Marks.resuming(plan.section, ends, joined.map(one => one.start))
   var traces = List<Trace>()
   trace_all<T>(Plan { ..plan, patience: none }, visited, (take one) => traces.push(one))

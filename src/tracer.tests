@@ -32,7 +32,7 @@ fn check_steps(plan: Plan, traces: [Trace]) -> Int {
     }
 
     expect one.inside == inside - inside_before
-    expect one.end is none or one.end == state
+    expect one.end is :given_up or one.next_state() == state
   }
 
   inside
@@ -48,7 +48,7 @@ test "the traces close, cover the window, and take no step twice" {
 test "a lane gives up on an orbit that stays away" {
   plan = Plan(tuned("0,14"), 3, 100, tick: 16)
   traces = traces_of(plan, 1, false)
-  expect traces.any(one => one.end is none)
+  expect traces.any(one => one.end is :given_up)
   expect check_steps(plan, traces) == 7 * 7
 }
 
