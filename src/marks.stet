@@ -27,8 +27,6 @@ pub type Marks {
   row: Small = 0,
   slab: Small = 0,
   has_found: Bool = false,  // In this time round the row.
-
-  given: List<State> = [],  // Starts outside the section, which are taken last.
 }
 
 // The squared radius where a ring begins, if the section's edge is at 1. A ring's steps grow with
@@ -109,9 +107,9 @@ pub fn Marks.new(section: Section, lens: Lens, ring: Ring) -> Marks {
   Marks { height, first_slab, slabs: kept, words, is_shared: true, slab: kept }
 }
 
-// For traces that start only from the given states, and end at any of `visited`.
-pub fn Marks.resuming(section: Section, take given: List<State>, visited: [State]) -> Marks {
-  var marks = Marks { ..unvisited(section), row: section.height(), given }
+// A bitmap of the whole section, in which just these states are visited.
+pub fn Marks.of(section: Section, visited: [State]) -> Marks {
+  var marks = unvisited(section)
   for state in visited {
     _ = marks.visit(u32(state.x - section.left), u32(state.y - section.bottom))
   }
@@ -146,5 +144,5 @@ pub inline fn Marks.visit_next(edit self, section: Section) -> State? {
     (@slab, @has_found) = (@slabs, false)
   }
 
-  @given.pop()
+  none
 }

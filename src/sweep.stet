@@ -80,12 +80,13 @@ fn Sweep.is_ragged(self) -> Bool {
   stops > most_ragged_stops and @open.sum(one => one.steps) < least_smooth_piece * stops
 }
 
-// Finishes the paused traces whose orbits are known to pass through the window, and drops the rest.
-// If one of those is on such an orbit after all, a resumed trace goes over it again.
+// Keeps only the traces whose orbits are known to pass through the window, and finishes those that
+// are paused. If a dropped one is on such an orbit after all, a resumed trace goes over it again.
 fn Sweep.resume<T: Word>(edit self, plan: Plan) {
-  if not @open.any(one => one.end is :paused(_)) { return }
   @open.retain(one => meets_window(plan, one))
-  @open.append(tracer.resume<T>(plan, @open))
+  paused = @open.filter_map(one => one.paused_at())
+  if paused.is_empty() { return }
+  @open.append(tracer.resume<T>(plan, paused, @open.map(one => one.start)))
   @join(plan)
 }
 

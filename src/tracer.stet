@@ -274,15 +274,15 @@ simd fn Crew.run<T: Word, n>(edit self, course: Course<T>, tick: Int, edit visit
 
 inline fn Crew.hire<T: Word, n>(
   edit self,
-  section: Section,
   course: Course<T>,
   edit visited: Marks,
+  next_start: fn(edit Marks) -> State?,
   room: ProofOnly<Int>,
 ) {
   proved require room <= course.unchecked_steps, @has_room(course, room)
   claim @has_room(course, room)
 
-  while @busy != u64.max_value() >> (64 - n) and visited.visit_next(section) is some(start) {
+  while @busy != u64.max_value() >> (64 - n) and next_start(edit visited) is some(start) {
     invariant @has_room(course, room)
 
     if not course.allows(start) { fail TooFar {} }
@@ -356,6 +356,7 @@ fn Crew.work<T: Word, n, E>(
   course: Course<T>,
   enough: Size,
   edit visited: Marks,
+  next_start: fn(edit Marks) -> State?,
   finished: fn(take Trace) fails E,
 ) {
   require course.unchecked_steps == plan.tick + block_steps, @now >= 0
@@ -366,7 +367,7 @@ fn Crew.work<T: Word, n, E>(
   loop {
     invariant tick - @now <= plan.tick, @has_room(course, steps_left(@now, tick))
 
-    @hire(plan.section, course, edit visited, proof_only(steps_left(@now, tick)))
+    @hire(course, edit visited, next_start, proof_only(steps_left(@now, tick)))
     if @busy.count_ones() <= enough { return }
     each_lane(@run(course, tick, edit visited), lane => {
       at = @ends[lane]
@@ -401,7 +402,13 @@ fn Crew.shrunk<T: Word, n>(self) -> Crew<T, last_crew> {
   few
 }
 
-fn trace_all<T: Word, E>(plan: Plan, take visited: Marks, finished: fn(take Trace) fails E) {
+// Runs a trace from each state that `next_start` gives, until it gives none.
+fn trace_all<T: Word, E>(
+  plan: Plan,
+  take visited: Marks,
+  next_start: fn(edit Marks) -> State?,
+  finished: fn(take Trace) fails E,
+) {
   (fence, unchecked_steps) = (Fence(plan.tuning, T.largest()), u32(plan.tick + block_steps))
   if not plan.section.corners().all(corner => fence.allows(corner, unchecked_steps)) {
     fail TooFar {}
@@ -421,22 +428,22 @@ fn trace_all<T: Word, E>(plan: Plan, take visited: Marks, finished: fn(take Trac
   }
 
   var crew = idle_crew<T, full_crew>()
-  crew.work(plan, course, last_crew, edit visited, finished)
+  crew.work(plan, course, last_crew, edit visited, next_start, finished)
   var few = crew.shrunk()
-  few.work(plan, course, 0, edit visited, finished)
+  few.work(plan, course, 0, edit visited, next_start, finished)
 }
 
 // Passes on each trace as it ends, or is paused.
 pub fn trace_ring<T: Word, E>(plan: Plan, ring: Ring, finished: fn(take Trace) fails E) {
-  trace_all<T>(plan, Marks(plan.section, plan.lens, ring), finished)
+  unvisited = Marks(plan.section, plan.lens, ring)
+  trace_all<T>(plan, unvisited, (edit visited) => visited.visit_next(plan.section), finished)
 }
 
-// Goes on from each paused trace, until it comes to the start of one of these or outruns the
-// budget.
-pub fn resume<T: Word>(plan: Plan, joined: [Trace]) -> List<Trace> {
-  ends = joined.filter_map(one => one.paused_at())
-  visited = Marks.resuming(plan.section, ends, joined.map(one => one.start))
+// Goes on from each state where a trace was paused, and doesn't pause again. Each new trace runs
+// until it meets one of `starts`, which are those of the traces so far, or outruns the budget.
+pub fn resume<T: Word>(plan: Plan, take paused: List<State>, starts: [State]) -> List<Trace> {
+  (unpausing, visited) = (Plan { ..plan, patience: none }, Marks.of(plan.section, starts))
   var traces = List<Trace>()
-  trace_all<T>(Plan { ..plan, patience: none }, visited, (take one) => traces.push(one))
+  trace_all<T>(unpausing, visited, (edit _) => paused.pop(), (take one) => traces.push(one))
   traces
 }
