@@ -64,7 +64,7 @@ pub inline fn Judge.enter(edit self, plan: Plan, take closed: Trace) {
 
   if lace.is_thin(extent.outer - extent.inner, least_outer) { return }
 
-  if closed.steps < least_long_ticks * plan.tick {
+  if closed.steps < least_long_ticks * plan.tick_steps {
     @short.push(seed_of(closed))
     if @short.size < most_short { return }
     @bound_short(plan)

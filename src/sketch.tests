@@ -46,7 +46,7 @@ test "most bounds are exact, for slow orbits and quick ones" {
 }
 
 test "an orbit is only called a blur if it scores under the cutoff" {
-  plan = Plan(tuned(each("0-3,1-4", "0+3,1+4", "0,13")), 60, 1_000_000, tick: 32)
+  plan = Plan(tuned(each("0-3,1-4", "0+3,1+4", "0,13")), 60, 1_000_000, tick_steps: 32)
   var traces = List<Trace>(), blurs = 0
   tracer.trace_ring<i32>(plan, Ring { index: 0, count: 1 }, (take one) => traces.push(one))
   for whole in trace.join(traces).filter(one => one.steps > 256).first_items(40) {

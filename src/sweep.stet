@@ -52,7 +52,8 @@ inline fn Sweep.count(edit self, plan: Plan, take orbit: Trace) {
   @judge.enter(plan, orbit)
 }
 
-inline fn Sweep.sort(edit self, plan: Plan, take one: Trace) {
+// A closed orbit is counted, or dropped if it misses the window. Any other trace is kept open.
+inline fn Sweep.add(edit self, plan: Plan, take one: Trace) {
   if not one.is_closed() or one.steps > plan.budget {
     @stops_to_wait_for -= size_in_stops(one)
     @open.push(one)
@@ -64,7 +65,7 @@ inline fn Sweep.sort(edit self, plan: Plan, take one: Trace) {
 inline fn Sweep.is_due_to_join(self) -> Bool { @open.size >= @join_at and @stops_to_wait_for <= 0 }
 
 fn Sweep.join(edit self, plan: Plan) {
-  for one in take trace.join(replace(edit @open, [])) { @sort(plan, one) }
+  for one in take trace.join(replace(edit @open, [])) { @add(plan, one) }
   stops = @open_stops()
   (@join_at, @stops_to_wait_for) = (2 * @open.size + batch_size, stops / 4)
   if stops > most_stops(plan) { fail TooLong {} }
@@ -105,7 +106,7 @@ fn meets_window(plan: Plan, one: Trace) -> Bool {
 fn sweep_ring<T: Word>(plan: Plan, top: Size, ring: Ring) -> Sweep {
   var found = Sweep(top)
   tracer.trace_ring<T>(plan, ring, (take one) => {
-    found.sort(plan, one)
+    found.add(plan, one)
     if found.is_due_to_join() {
       found.join(plan)
       if ring.count > 1 and found.is_ragged() { fail TooRagged {} }

@@ -15,7 +15,7 @@ fn check_plan(plan: Plan, rings: Size) -> Tally? {
 }
 
 fn check_against_survey(tuning: Tuning, radius: Int, budget: Int, rings: Size) -> Tally? {
-  check_plan(Plan(tuning, radius, budget, tick: 32), rings)
+  check_plan(Plan(tuning, radius, budget, tick_steps: 32), rings)
 }
 
 test "a sweep of the catalog matches the survey" (
@@ -54,12 +54,13 @@ test "pausing lanes changes no answer" (
   patience: u8,
   rings: Rings,
 ) {
-  plan = Plan(hunt.catalog()[index % 253], 30, 10 * budget, tick: 16, patience: patience)
+  plan = Plan(hunt.catalog()[index % 253], 30, 10 * budget, tick_steps: 16, patience: patience)
   expect check_plan(plan, rings) is not none
 }
 
 test "paused traces are finished if their orbits meet the window, and dropped if not" {
-  plan = Plan(tuned(each("0+1,0+2", "3+4,0+1")), 36, each(700, 100_000), tick: 16, patience: 0)
+  plan =
+    Plan(tuned(each("0+1,0+2", "3+4,0+1")), 36, each(700, 100_000), tick_steps: 16, patience: 0)
   paused =
     sweep_ring<i32>(plan, 1, Ring { index: 0, count: 1 }).open.filter(one => one.end is :paused(_))
   expect paused.any(one => meets_window(plan, one))
@@ -69,7 +70,7 @@ test "paused traces are finished if their orbits meet the window, and dropped if
 
 test "places that are left go to the first orbit of each period, common or rare" {
   (tuning, top, rings) = (tuned(each("0,0", "6,6", "0,12")), each(2, 50), each(1, 3))
-  (_, best) = sweep(Plan(tuning, 40, 300, tick: 32), top, rings) else panic("it's in range")
+  (_, best) = sweep(Plan(tuning, 40, 300, tick_steps: 32), top, rings) else panic("it's in range")
   expect top == 2 or best.any(one => one.score == 0)
   expect best == hunt.survey_one(tuning, 40, 300, top).best
 }

@@ -27,15 +27,15 @@ const last_crew = 32
 // The lanes take this many steps between looks at the bitmap, and at their radii.
 pub const block_steps = 16
 
-// Every `tick` steps, the lanes record stops and are checked. It's a multiple of `block_steps`.
+// A tick is a time when the lanes are reviewed, and checked against the fence.
 pub data Plan {
   tuning: Tuning,
   radius: Radius,
   budget: Budget,
   lens: Lens,
   section: Section,
-  tick: Size,
-  patience: Size?,  // A lane is paused when it has been away from the section for this many steps.
+  tick_steps: Size,  // From one tick to the next. It's a multiple of `block_steps`.
+  patience: Size?,   // A lane is paused when it has been away from the section for this many steps.
 }
 
 // A crew takes a few milliseconds for this many steps. Less would pause far more lanes that matter.
@@ -45,7 +45,7 @@ pub fn Plan.new(
   tuning: Tuning,
   radius: Radius,
   budget: Budget,
-  tick: Size = 1024,
+  tick_steps: Size = 1024,
   patience: Size = usual_patience,
 ) -> Plan {
   section = Section(tuning, radius)
@@ -55,7 +55,7 @@ pub fn Plan.new(
     budget,
     lens: Lens(tuning),
     section,
-    tick,
+    tick_steps,
     patience: if section.is_strip { patience } else { none },
   }
 }
@@ -248,16 +248,21 @@ inline fn Crew.mark<T: Word, n>(edit self, edit visited: Marks) -> u64 {
 
 // Runs blocks until some lanes' traces end, and returns those, or until the next tick. This is
 // where a hunt spends its time, so it calls nothing.
-simd fn Crew.run<T: Word, n>(edit self, course: Course<T>, tick: Int, edit visited: Marks) -> u64 {
-  proved require @has_room(course, steps_left(@now, tick))
-  proved require steps_left(@now, tick) <= course.unchecked_steps
-  claim @has_room(course, steps_left(@now, tick)), @now >= old @now
+simd fn Crew.run<T: Word, n>(
+  edit self,
+  course: Course<T>,
+  next_tick: Int,
+  edit visited: Marks,
+) -> u64 {
+  proved require @has_room(course, steps_left(@now, next_tick))
+  proved require steps_left(@now, next_tick) <= course.unchecked_steps
+  claim @has_room(course, steps_left(@now, next_tick)), @now >= old @now
 
-  while @now < tick {
-    invariant @has_room(course, steps_left(@now, tick)), @now >= old @now
+  while @now < next_tick {
+    invariant @has_room(course, steps_left(@now, next_tick)), @now >= old @now
 
     near = @sample(course)
-    room: ProofOnly<Int> = proof_only(steps_left(@now, tick))
+    room: ProofOnly<Int> = proof_only(steps_left(@now, next_tick))
     @now += block_steps
     if n == last_crew and near == 0 {
       course.rule.specialized(known => @coast(known, course, room))
@@ -313,7 +318,7 @@ inline fn Crew.retire<T: Word, n>(edit self, lane: masks.Lane64, end: End, time:
 }
 
 // Records stops, further apart as a trace grows, and lets go of a lane that's been away too long.
-fn Crew.tick<T: Word, n, E>(edit self, plan: Plan, finished: fn(take Trace) fails E) {
+fn Crew.review_lanes<T: Word, n, E>(edit self, plan: Plan, finished: fn(take Trace) fails E) {
   each_lane(replace(edit @has_marked, 0), lane => { @walkers[lane].quiet_since = @now })
   each_lane(@busy, lane => {
     edit walker = @walkers[lane]
@@ -359,17 +364,17 @@ fn Crew.work<T: Word, n, E>(
   next_start: fn(edit Marks) -> State?,
   finished: fn(take Trace) fails E,
 ) {
-  require course.unchecked_steps == plan.tick + block_steps, @now >= 0
+  require course.unchecked_steps == plan.tick_steps + block_steps, @now >= 0
 
-  var tick = @now - @now % plan.tick + plan.tick
+  var next_tick = @now - @now % plan.tick_steps + plan.tick_steps
   @make_room(course)
-  proof less_room(course, @x, @y, course.unchecked_steps, steps_left(@now, tick))
+  proof less_room(course, @x, @y, course.unchecked_steps, steps_left(@now, next_tick))
   loop {
-    invariant tick - @now <= plan.tick, @has_room(course, steps_left(@now, tick))
+    invariant next_tick - @now <= plan.tick_steps, @has_room(course, steps_left(@now, next_tick))
 
-    @hire(course, edit visited, next_start, proof_only(steps_left(@now, tick)))
+    @hire(course, edit visited, next_start, proof_only(steps_left(@now, next_tick)))
     if @busy.count_ones() <= enough { return }
-    each_lane(@run(course, tick, edit visited), lane => {
+    each_lane(@run(course, next_tick, edit visited), lane => {
       at = @ends[lane]
       reached = plan.section.state_at(@columns[at].unsigned(), @rows[at].unsigned())
       end = trace.arrival(@walkers[lane].start, reached)
@@ -380,10 +385,10 @@ fn Crew.work<T: Word, n, E>(
       finished(@retire(lane, end, @now - block_steps + taken))
     })
 
-    if @now == tick {
-      @tick(plan, finished)
+    if @now == next_tick {
+      @review_lanes(plan, finished)
       @make_room(course)
-      tick += plan.tick
+      next_tick += plan.tick_steps
     }
   }
 }
@@ -409,7 +414,7 @@ fn trace_all<T: Word, E>(
   next_start: fn(edit Marks) -> State?,
   finished: fn(take Trace) fails E,
 ) {
-  (fence, unchecked_steps) = (Fence(plan.tuning, T.largest()), u32(plan.tick + block_steps))
+  (fence, unchecked_steps) = (Fence(plan.tuning, T.largest()), u32(plan.tick_steps + block_steps))
   if not plan.section.corners().all(corner => fence.allows(corner, unchecked_steps)) {
     fail TooFar {}
   }

@@ -39,14 +39,14 @@ fn check_steps(plan: Plan, traces: [Trace]) -> Int {
 }
 
 test "the traces close, cover the window, and take no step twice" {
-  plan = Plan(tuned(each("0,0", "1,2", "0-4,0+5", "0+1,0+2", "0,7")), 24, 1_000_000, tick: 32)
+  plan = Plan(tuned(each("0,0", "1,2", "0-4,0+5", "0+1,0+2", "0,7")), 24, 1_000_000, tick_steps: 32)
   traces = traces_of(plan, each(1, 3), each(false, plan.section.is_strip))
   expect traces.all(one => one.is_closed())
   expect check_steps(plan, traces) == 49 * 49
 }
 
 test "a lane gives up on an orbit that stays away" {
-  plan = Plan(tuned("0,14"), 3, 100, tick: 16)
+  plan = Plan(tuned("0,14"), 3, 100, tick_steps: 16)
   traces = traces_of(plan, 1, false)
   expect traces.any(one => one.end is :given_up)
   expect check_steps(plan, traces) == 7 * 7

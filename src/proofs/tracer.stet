@@ -2,7 +2,7 @@
 part of tracer
 
 // A block that begins before a tick is run to its end.
-spec fn steps_left(now: Int, tick: Int) -> Int { tick - now + block_steps }
+spec fn steps_left(now: Int, next_tick: Int) -> Int { next_tick - now + block_steps }
 
 spec fn all_have_room<T: Word, n>(course: Course<T>, x: [T; n], y: [T; n], steps: Int) -> Bool {
   every k in 0..n { course.fence.has_room(state_of(x[k], y[k]), steps) }
