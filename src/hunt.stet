@@ -2,10 +2,10 @@
 import parallel
 import ./lace
 import ./lens { Lens }
-import ./orbit { Budget, Fate, default_budget }
+import ./orbit { Budget, ClosedOrbit, Fate, UnresolvedOrbit, default_budget }
 import ./oscillator { Pull, State, Tuning }
 import ./ranking { Ornament, Ranking }
-import ./survey { ClosedOrbit, Tally, UnresolvedOrbit }
+import ./survey { Tally }
 import ./sweep
 import ./tracer { Plan }
 import ./window { Radius, area }

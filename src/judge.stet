@@ -2,11 +2,11 @@
 import parallel
 import ./census
 import ./lace
-import ./orbit
+import ./orbit { ClosedOrbit }
 import ./oscillator { State }
 import ./ranking { Ornament, Ranking }
 import ./sketch { Strand }
-import ./survey { ClosedOrbit, longest_trail }
+import ./survey { longest_trail }
 import ./trace { Piece, Trace }
 import ./tracer { Plan }
 

@@ -4,7 +4,7 @@ import ./braille
 import ./canvas { Canvas }
 import ./hunt
 import ./invent
-import ./orbit { Budget, default_budget }
+import ./orbit { Budget, ClosedOrbit, default_budget }
 import ./oscillator { State, Tuning }
 import ./painter
 import ./palette
@@ -13,7 +13,6 @@ import ./pen { Figure, HalfLife, Turns }
 import ./pendulum { Pendulum }
 import ./plotter
 import ./portrait
-import ./survey { ClosedOrbit }
 import ./svg { Layer }
 import ./window { Radius }
 

@@ -22,6 +22,9 @@ pub Fate is Shown {
   }
 }
 
+pub data ClosedOrbit { tuning: Tuning, start: State, period: Int }
+pub data UnresolvedOrbit { tuning: Tuning, start: State, fate: Fate }
+
 // Where plain stepping is after this many steps, or none once it has left the range.
 pub spec fn after(tuning: Tuning, start: State, steps: Int) -> State? {
   if steps <= 0 { start } else { exact.step(tuning, try after(tuning, start, steps - 1)) }
@@ -42,6 +45,16 @@ pub spec fn is_true(fate: Fate, tuning: Tuning, start: State, budget: Int) -> Bo
       and after(tuning, start, step) is none
       and stays_away(tuning, start, step - 1)
   }
+}
+
+// Plain stepping first returns to the start after just this period, which is within the budget.
+pub spec fn ClosedOrbit.is_true(self, budget: Int) -> Bool {
+  is_true(:closed(@period), @tuning, @start, budget)
+}
+
+// Plain stepping doesn't return to the start, for just this reason.
+pub spec fn UnresolvedOrbit.is_true(self, budget: Int) -> Bool {
+  @fate is not :closed(_) and is_true(@fate, @tuning, @start, budget)
 }
 
 // Calls `visit` with each state that a step is taken from, so a closed orbit shows it every state

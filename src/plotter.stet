@@ -1,7 +1,7 @@
 // Lays a drawing out on paper, and shares it among the pens.
 import ./canvas { Area, Bounds, Point }
 import ./lens { Lens }
-import ./orbit
+import ./orbit { ClosedOrbit }
 import ./oscillator { State }
 import ./paper { Circle, Hundredths, Microns, Pens, Setup, Spot, microns_per_mm }
 import ./pen { Figure }
@@ -9,7 +9,6 @@ import ./pen_path
 import ./portrait
 import ./resize { are_as_asked, are_circles }
 import ./stroke { Stroke }
-import ./survey { ClosedOrbit }
 import ./svg { Layer }
 import ./tour
 

@@ -2,10 +2,9 @@
 import parallel
 import ./canvas { Bounds, Canvas, Point }
 import ./lens { Band, Lens }
-import ./orbit
+import ./orbit { ClosedOrbit }
 import ./palette
 import ./png { Run }
-import ./survey { ClosedOrbit }
 
 const dot_radius = 0.6  // Neighbouring states are about 1 apart.
 

@@ -1,6 +1,5 @@
 // Keeps one tuning's best ornaments.
-import ./orbit { Budget, default_budget }
-import ./survey { ClosedOrbit }
+import ./orbit { Budget, ClosedOrbit, default_budget }
 
 pub data Ornament { orbit: ClosedOrbit, score: Int }
 

@@ -2,12 +2,9 @@
 part proofs/survey
 
 import ./cycles { is_on_orbit, passes, period_of }
-import ./orbit { Budget, Fate }
+import ./orbit { Budget, ClosedOrbit, Fate, UnresolvedOrbit }
 import ./oscillator { State, Tuning }
 import ./window { Radius, Window, is_before, is_inside, starts }
-
-pub data ClosedOrbit { tuning: Tuning, start: State, period: Int }
-pub data UnresolvedOrbit { tuning: Tuning, start: State, fate: Fate }
 
 pub data Tally {
   closed_orbits: Int = 0,
@@ -23,16 +20,6 @@ pub fn Tally.longest_period(self) -> Int { @longest?.period else 0 }
 
 pub inline fn Tally.keep_if_longest(edit self, closed: ClosedOrbit) {
   if closed.period > @longest_period() { @longest = closed }
-}
-
-// Plain stepping first returns to the start after just this period, which is within the budget.
-pub spec fn ClosedOrbit.is_true(self, budget: Int) -> Bool {
-  orbit.is_true(:closed(@period), @tuning, @start, budget)
-}
-
-// Plain stepping doesn't return to the start, for just this reason.
-pub spec fn UnresolvedOrbit.is_true(self, budget: Int) -> Bool {
-  @fate is not :closed(_) and orbit.is_true(@fate, @tuning, @start, budget)
 }
 
 pub spec fn Tally.has_true_examples(self, budget: Int) -> Bool {

@@ -5,8 +5,9 @@ import ./census
 import ./judge { Judge }
 import ./lanes { Word }
 import ./marks { Ring }
+import ./orbit { ClosedOrbit }
 import ./ranking { Ornament }
-import ./survey { ClosedOrbit, Tally }
+import ./survey { Tally }
 import ./trace { Trace }
 import ./tracer { Plan, TooFar }
 import ./unresolved

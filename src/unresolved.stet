@@ -6,8 +6,9 @@
 import parallel
 import ./census { Count, Rank, no_rank }
 import ./lanes { Word }
+import ./orbit { UnresolvedOrbit }
 import ./oscillator { State, Tuning }
-import ./survey { Tally, UnresolvedOrbit }
+import ./survey { Tally }
 import ./trace { Piece, Trace }
 import ./tracer { Plan, TooFar }
 import ./window { Radius }
