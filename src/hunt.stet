@@ -2,7 +2,7 @@
 import parallel
 import ./lace
 import ./lens { Lens }
-import ./orbit { Budget, ClosedOrbit, Fate, UnresolvedOrbit, default_budget }
+import ./orbit { Budget, ClosedOrbit, Fate, UnresolvedOrbit }
 import ./oscillator { Pull, State, Tuning }
 import ./ranking { Ornament, Ranking }
 import ./survey { Tally }
@@ -34,12 +34,12 @@ pub fn catalog() -> List<Tuning> {
 pub data Findings { tunings: Size, tally: Tally, best: List<Ornament> }
 
 // Each period and reason that a report would show is what plain stepping finds.
-spec fn Findings.is_true(self, budget: Int) -> Bool {
+pub spec fn Findings.is_true(self, budget: Int) -> Bool {
   @tally.has_true_examples(budget) and every ornament in @best { ornament.orbit.is_true(budget) }
 }
 
 // As many starts were found to be closed or unresolved as there are.
-spec fn Findings.has_starts(self, count: Int) -> Bool {
+pub spec fn Findings.has_starts(self, count: Int) -> Bool {
   @tally.closed_starts + @tally.unresolved_starts == count
 }
 
@@ -170,40 +170,4 @@ pub fn hunt(tunings: [Tuning], radius: Radius, budget: Budget, top: Size) -> Fin
   }
 
   search(tunings, radius, budget, top, :plain)
-}
-
-// The text ends with an `orbit` command, and the reason that this very command would give.
-spec fn ends_with_example(text: Str, first: UnresolvedOrbit) -> Bool {
-  command = "such as orbit {first.start} -s {first.tuning}"
-  (text.ends_with("{command} ({first.fate})") and first.is_true(default_budget))
-    or any budget: Budget {
-      text.ends_with("{command} -b {budget} ({first.fate})") and first.is_true(budget)
-    }
-}
-
-pub fn Findings.summary(self, budget: Budget) -> Text {
-  proved require @is_true(budget)
-  claim every count: Int {
-    if @has_starts(count) {
-      result.contains("\nstarting points    {count.with_commas()}\n")
-    }
-  }
-
-  claim result.contains("\nlongest period     {(@tally.longest?.period else 0).with_commas()}\n")
-  claim if @tally.first_unresolved is some(first) { ends_with_example(result, first) }
-
-  var text = """
-    tunings            {@tunings.with_commas()}
-    starting points    {@tally.starts().with_commas()}
-    steps              {@tally.steps.with_commas()}
-    closed orbits      {@tally.closed_orbits.with_commas()}
-    longest period     {@tally.longest_period().with_commas()}
-    unresolved starts  {@tally.unresolved_starts.with_commas()}
-    """
-  if @tally.first_unresolved is some(first) {
-    option = if budget == default_budget { "" } else { " -b {budget}" }
-    text.add("\n  such as orbit {first.start} -s {first.tuning}{option} ({first.fate})")
-  }
-
-  text
 }

@@ -13,6 +13,7 @@ import ./pen { Figure, HalfLife, Turns }
 import ./pendulum { Pendulum }
 import ./plotter
 import ./portrait
+import ./report
 import ./svg { Layer }
 import ./window { Radius }
 
@@ -220,11 +221,12 @@ fn run_hunt(options: HuntOptions, plot_options: PlotOptions) {
   destination = destination_of(options.out, options.size, plot_options, options.dot)
   tunings = if options.shifts.is_empty() { hunt.catalog() } else { Set.of(options.shifts).keys() }
   findings = hunt.hunt(tunings, options.radius, options.budget, options.top)
-  Console.print(findings.summary(options.budget))
+  Console.print(report.summary(findings, options.budget))
   if findings.best.is_empty() { return draw_nothing(destination) }
 
   Console.print("")
-  captions = List.filled_by(findings.best.size, index => findings.best[index].caption(index + 1))
+  captions =
+    List.filled_by(findings.best.size, index => report.caption(findings.best[index], index + 1))
   orbits = findings.best.map(one => one.orbit)
   match destination {
     :terminal(size) => {

@@ -1,5 +1,5 @@
 // Keeps one tuning's best ornaments.
-import ./orbit { Budget, ClosedOrbit, default_budget }
+import ./orbit { ClosedOrbit }
 
 pub data Ornament { orbit: ClosedOrbit, score: Int }
 
@@ -40,21 +40,4 @@ pub fn Ranking.offer(edit self, ornament: Ornament) {
   if @twin_of(ornament) is some(twin) { _ = @best.remove(twin) }
   @best.insert(@best.partition_point(kept => kept.beats(ornament)), ornament)
   @best.truncate(@top)
-}
-
-// The text ends with the period, and an `orbit` command whose budget is enough to find it.
-spec fn ends_with_command(text: Str, closed: ClosedOrbit) -> Bool {
-  ending = ", period {closed.period}: orbit {closed.start} -s {closed.tuning}"
-  (text.ends_with(ending) and closed.is_true(default_budget)) or any budget: Budget {
-    text.ends_with("{ending} -b {budget}") and closed.is_true(budget)
-  }
-}
-
-// Ends with the command that draws the ornament by itself.
-pub fn Ornament.caption(self, rank: Int) -> Text {
-  proved require @orbit.is_true(@orbit.period)
-  claim ends_with_command(result, @orbit)
-
-  text = "{rank}. score {@score}, period {@orbit.period}: orbit {@orbit.start} -s {@orbit.tuning}"
-  if @orbit.period <= default_budget { text } else { "{text} -b {@orbit.period}" }
 }
