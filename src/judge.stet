@@ -9,6 +9,7 @@ import ./sketch { Strand }
 import ./survey { longest_trail }
 import ./trace { Piece, Trace }
 import ./tracer { Plan }
+import ./window { row_order }
 
 // A closed orbit, by any of its states.
 data Seed { state: State, period: i32, bound: i32 = 0 }
@@ -116,7 +117,7 @@ fn Judge.score_tied(edit self, plan: Plan, tied: [Seed], bound: Int) {
     })
     .flatten()
 
-  orbits.sort_by(closed => (closed.start.y, closed.start.x))
+  orbits.sort_by(closed => row_order(closed.start))
   var heat = List<ClosedOrbit>()
   for closed in orbits {
     if @ranking.would_keep(Ornament { orbit: closed, score: bound }) { heat.push(closed) }

@@ -1,12 +1,12 @@
 // Keeps one tuning's best ornaments.
 import ./orbit { ClosedOrbit }
+import ./window { row_order }
 
 pub data Ornament { orbit: ClosedOrbit, score: Int }
 
 // A higher score wins, and then the start that's first in the window's rows.
 fn Ornament.beats(self, other: Ornament) -> Bool {
-  (-@score, @orbit.start.y, @orbit.start.x)
-    < (-other.score, other.orbit.start.y, other.orbit.start.x)
+  (-@score, row_order(@orbit.start)) < (-other.score, row_order(other.orbit.start))
 }
 
 // Many orbits have a mirror image, so only one ornament of each period is kept. The result doesn't

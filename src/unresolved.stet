@@ -146,9 +146,8 @@ fn lead_in<T: Word>(plan: Plan, start: State) -> Piece {
 }
 
 // The trace is a whole orbit: a cycle that's longer than the budget, or a chain with open ends.
-fn tally_of(plan: Plan, whole: Trace, pieces: [Piece], counts: [Count]) -> Tally {
-  total = census.total(counts)
-  if total.inside == 0 { return Tally {} }
+fn steps_spent_on(plan: Plan, whole: Trace, pieces: [Piece], counts: [Count]) -> Int {
+  if census.total(counts).inside == 0 { return 0 }
 
   // Walks can go round the end of a cycle, so it's laid out twice.
   var line = Timeline { tuning: plan.tuning, radius: plan.radius }, length = 0
@@ -162,20 +161,12 @@ fn tally_of(plan: Plan, whole: Trace, pieces: [Piece], counts: [Count]) -> Tally
   }
 
   line.hold_tournament()
-  steps = if whole.is_closed() {
+  if whole.is_closed() {
     start = line.first_ranked(0, whole.steps)
     line.steps_walked(start, start + whole.steps, plan.budget)
   } else {
     line.steps_walked(0, length + plan.budget, plan.budget)
   }
-
-  first = UnresolvedOrbit {
-    tuning: plan.tuning,
-    start: census.state_at(total.first, plan.radius),
-    fate: :over_budget(plan.budget),
-  }
-
-  Tally { unresolved_starts: total.inside, steps, first_unresolved: first }
 }
 
 pub fn tally<T: Word>(plan: Plan, orbits: [Trace]) -> Tally {
@@ -187,17 +178,19 @@ pub fn tally<T: Word>(plan: Plan, orbits: [Trace]) -> Tally {
   }
 
   counts = census.count<T>(plan.tuning, plan.radius, pieces)
-  tallies = parallel.filled_by(orbits.size, index => {
+  total = census.total(counts)
+  if total.inside == 0 { return Tally {} }
+
+  steps = parallel.filled_by(orbits.size, index => {
     (begin, end) = (bounds[index], bounds[index + 1])
-    tally_of(plan, orbits[index], pieces[begin..end], counts[begin..end])
+    steps_spent_on(plan, orbits[index], pieces[begin..end], counts[begin..end])
   })
 
-  var sum = Tally {}
-  for one in tallies {
-    firsts = [sum.first_unresolved, one.first_unresolved].filter_map(first => first)
-    sum.add(one)
-    sum.first_unresolved = firsts.min_by(first => (first.start.y, first.start.x))
+  first = UnresolvedOrbit {
+    tuning: plan.tuning,
+    start: census.state_at(total.first, plan.radius),
+    fate: :over_budget(plan.budget),
   }
 
-  sum
+  Tally { unresolved_starts: total.inside, steps: steps.sum(), first_unresolved: first }
 }

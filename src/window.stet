@@ -13,6 +13,9 @@ pub spec fn is_before(one: State, other: State) -> Bool {
   one.y < other.y or (one.y == other.y and one.x < other.x)
 }
 
+// A key that sorts states into that order.
+pub inline fn row_order(state: State) -> (i32, i32) { (state.y, state.x) }
+
 pub spec fn area(radius: Radius) -> Int { (2 * radius + 1) * (2 * radius + 1) }
 
 pub spec fn index_of(radius: Radius, state: State) -> Int {
