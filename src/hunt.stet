@@ -2,8 +2,8 @@
 import parallel
 import ./lace
 import ./lens { Lens }
-import ./orbit { Budget, ClosedOrbit, Fate, UnresolvedOrbit }
-import ./oscillator { Pull, State, Tuning }
+import ./orbit { Budget, ClosedOrbit, UnresolvedOrbit }
+import ./oscillator { Pull, Tuning }
 import ./ranking { Ornament, Ranking }
 import ./survey { Tally }
 import ./sweep
@@ -43,25 +43,25 @@ pub spec fn Findings.has_starts(self, count: Int) -> Bool {
   @tally.closed_starts + @tally.unresolved_starts == count
 }
 
-data Example { tuning: Tuning, start: State, fate: Fate }
+// An orbit whose period or reason a report would show.
+type Example = closed(ClosedOrbit) | unresolved(UnresolvedOrbit)
 
-fn example_of(closed: ClosedOrbit) -> Example {
-  Example { tuning: closed.tuning, start: closed.start, fate: :closed(closed.period) }
+fn Example.agrees_with_stepping(self, budget: Budget) -> Bool {
+  match self {
+    :closed(one) => orbit.fate_of(one.tuning, one.start, budget) == :closed(one.period)
+    :unresolved(one) =>
+      one.fate is not :closed(_) and orbit.fate_of(one.tuning, one.start, budget) == one.fate
+  }
 }
 
 // Follows each start that a report would show, on all cores.
 fn Findings.agrees_with_stepping(self, budget: Budget) -> Bool {
   claim if result { @is_true(budget) }
 
-  var examples = @best.map(ornament => example_of(ornament.orbit))
-  if @tally.longest is some(longest) { examples.push(example_of(longest)) }
-  if @tally.first_unresolved is some(first) {
-    if first.fate is :closed(_) { return false }
-    examples.push(Example { tuning: first.tuning, start: first.start, fate: first.fate })
-  }
-
-  fates = parallel.map(examples, one => orbit.fate_of(one.tuning, one.start, budget))
-  fates == examples.map(one => one.fate)
+  var examples = @best.map(ornament => Example.closed(ornament.orbit))
+  if @tally.longest is some(longest) { examples.push(:closed(longest)) }
+  if @tally.first_unresolved is some(first) { examples.push(:unresolved(first)) }
+  parallel.map(examples, one => one.agrees_with_stepping(budget)).all(agrees => agrees)
 }
 
 // A sweep follows every orbit to its end or far out of the window, which would waste a small
