@@ -41,6 +41,8 @@ test "orbit reports a period, or why there is none" with scenarios {
     expect drawn("orbit 5 0 -s 0,0 --size 8") == "period 6\n.⠂⠐.\n⠁⠄⠠⠈\n"
     expect run_command("orbit 5 0 -s 0,0 --budget 5")
       == CommandResult { stdout: "unresolved: no return within 5 steps\n" }
+    expect run_command("orbit -32 -32 -s 0-3,1-4 -b 2105")
+      == CommandResult { stdout: "unresolved: no return within 2,105 steps\n" }
     expect run_command("orbit -2147483648 0 -s 0,0")
       == CommandResult { stdout: "unresolved: step 3 leaves the 32-bit range\n" }
   })
@@ -71,32 +73,33 @@ fn png_size(name: Str) -> (u32, u32)? {
   (try file.be32(16), try file.be32(20))
 }
 
-test "orbit saves a closed orbit, and nothing for an unresolved one" with scenarios {
+test "orbit saves a picture" with scenarios {
   with_tool(() => {
     expect run_command("orbit 5 0 -s 0,0 -o a.png --size 20")
       == CommandResult { stdout: "period 6\n" }
     expect png_size("a.png") == (20, 20)
-    expect run_command("orbit 5 0 -s 0,0 -o b.png -b 5").exit_code == 1
-    expect png_size("b.png") is none
   })
 }
 
-fn not_saved(name: Str, stdout: Str) -> CommandResult {
-  stderr = "harmonograph: there's nothing to draw, so nothing was saved to {name}\n"
-  CommandResult { exit_code: 1, stdout, stderr }
-}
-
-test "with nothing to draw, -o exits with 1 and leaves an earlier picture" with scenarios {
-  name = each("a.svg", "gallery.png")
+test "with nothing to draw, -o exits with 1 and leaves any file as it was" with scenarios {
   command = each(
+    "orbit 5 0 -s 0,0 -b 5",
     "orbit -32 -32 -s 0-3,1-4 -b 2105",
     "orbit -2147483648 0 -s 0,0",
+    "hunt -s 1,2 -r 6 -n 0",
     "hunt -s 0-3,1-4 -r 8 -n 0",
   )
+  (name, options) = each(("a.png", ""), ("a.svg", ""), ("a.svg", "--dot 0.6"))
+  earlier: Text? = each(none, "an earlier picture")
   with_tool(() => {
-    write_file(name, "an earlier picture")
-    expect run_command("{command} -o {name}") == not_saved(name, drawn(command))
-    expect read_file(name) == "an earlier picture"
+    if earlier is some(picture) { write_file(name, picture) }
+    expect run_command("{command} {options} -o {name}") == CommandResult {
+      exit_code: 1,
+      stdout: drawn(command),
+      stderr: "harmonograph: there's nothing to draw, so nothing was saved to {name}\n",
+    }
+
+    expect read_file_bytes(name) == earlier.map(picture => copy picture.bytes)
   })
 }
 
@@ -240,12 +243,10 @@ test "every orbit command that a hunt prints gives the answer beside it" (
   })
 }
 
-test "hunt saves a gallery, unless there is nothing to show" with scenarios {
+test "hunt saves a gallery" with scenarios {
   with_tool(() => {
     expect run_command("hunt -s 1,2 -r 6 -n 5 -o a.png --size 30").exit_code == 0
     expect png_size("a.png") == (30, 20)
-    expect run_command("hunt -s 1,2 -r 6 -n 0 -o b.png").exit_code == 1
-    expect png_size("b.png") is none
   })
 }
 
@@ -402,11 +403,9 @@ test "orbit plots a circle for each state" with scenarios {
   })
 }
 
-test "an orbit that's unresolved or too long to plot leaves the file alone" with scenarios {
+test "an orbit that's too long to plot leaves the file alone" with scenarios {
   with_tool(() => {
     write_file("a.svg", "old")
-    expect run_command("orbit 5 0 -s 0,0 -b 5 -o a.svg")
-      == not_saved("a.svg", "unresolved: no return within 5 steps\n")
     expect run_command("orbit -1 -1 -s 0,19 -b 1048580 -o a.svg") == CommandResult {
       exit_code: 1,
       stdout: "period 1048580\n",
@@ -417,7 +416,7 @@ test "an orbit that's unresolved or too long to plot leaves the file alone" with
   })
 }
 
-test "hunt plots a gallery, unless there is nothing to show" with scenarios {
+test "hunt plots a gallery" with scenarios {
   report = """
     tunings            1
     starting points    289
@@ -440,9 +439,6 @@ test "hunt plots a gallery, unless there is nothing to show" with scenarios {
     expect run_command("hunt -s 0-3,1-4 -r 8 -n 3 --pens 2 --dot 0.05 -o gallery.svg")
       == CommandResult { stdout: report }
     expect saved_plot("gallery.svg").count(` r="0.025"`) == 2752
-    expect run_command("hunt -s 1,2 -r 6 -n 0 -o b.svg")
-      == not_saved("b.svg", drawn("hunt -s 1,2 -r 6 -n 0"))
-    expect read_file("b.svg") is none
   })
 }
 
@@ -474,9 +470,6 @@ test "--dot sets the diameter of an orbit's circles, whatever the nib" with scen
     expect run_command("orbit 0 0 -s 2,2 --dot 10 -o point.svg")
       == CommandResult { stdout: "period 1\npen 1: 1 circle\n" }
     expect saved_plot("point.svg").contains(`<circle cx="105.000" cy="148.500" r="5.000"/>`)
-    expect run_command("orbit -32 -32 -s 0-3,1-4 -b 2105 --dot 0.6 -o short.svg")
-      == not_saved("short.svg", "unresolved: no return within 2,105 steps\n")
-    expect read_file("short.svg") is none
   })
 }
 
