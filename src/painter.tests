@@ -16,12 +16,7 @@ test "a long path is thinned" {
   expect (total_ink(sheet) - 28.0).abs() < 0.1
 }
 
-test "pendulums that cancel still leave a mark" {
-  figure =
-    undamped([Pendulum { swing: :x, rate: 1 }, Pendulum { swing: :x, rate: 1, phase: 180 }], 1)
-  expect total_ink(draw(figure, 9, :png)) > 0.0
-}
-
 test "a pen that never moves leaves a dot" {
-  expect draw(undamped([], 1), 9, :png).row(4)[4].ink == 1.0
+  figure = undamped(plain.pendulums(each("", "x:1 x:1:100:180")), 1)
+  expect draw(figure, 9, :png).row(4)[4].ink == 1.0
 }

@@ -1,4 +1,5 @@
 import math { tau }
+import ./plain { pendulums }
 
 // The textbook harmonograph, in units of the largest swing.
 fn by_sines(figure: Figure, turns: F64) -> (F64, F64) {
@@ -37,10 +38,6 @@ fn check_against_sines(figure: Figure) {
 
   expect ticks == figure.turns * ticks_per_turn
   expect worst < 0.0005
-}
-
-fn pendulums(text: Str) -> List<Pendulum> {
-  text.words().map(word => Pendulum.read(word) else panic("a test's pendulum is valid"))
 }
 
 test "the pen follows the sum of damped sines" {

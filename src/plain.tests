@@ -4,8 +4,13 @@ import ./canvas { Canvas, Point }
 import ./hunt { Findings }
 import ./orbit { Fate }
 import ./oscillator { Pull, State, Tuning }
+import ./pendulum { Pendulum }
 
 pub fn tuned(text: Str) -> Tuning { Tuning.read(text) else panic("a test's tuning is valid") }
+
+pub fn pendulums(text: Str) -> List<Pendulum> {
+  text.words().map(word => Pendulum.read(word) else panic("a test's pendulum is valid"))
+}
 
 fn halved(value: Int, times: Int) -> Int { value.floor_div(Int(2).pow(times)) }
 

@@ -6,8 +6,7 @@ import ./plain
 const usual = Setup { paper: a4, margin: 15, nib: 0.3, pens: 1 }
 
 fn figure_of(recipe: Str) -> Figure {
-  pendulums = recipe.words().map(word => Pendulum.read(word) else panic("the pendulum is valid"))
-  Figure { pendulums, turns: 1, half_life: 2 }
+  Figure { pendulums: plain.pendulums(recipe), turns: 1, half_life: 2 }
 }
 
 fn corners(layer: Layer) -> List<Spot> {
@@ -17,7 +16,8 @@ fn corners(layer: Layer) -> List<Spot> {
 
 fn in_mm(spot: Spot) -> Point { Point { x: F64(spot.x) / 1000.0, y: F64(spot.y) / 1000.0 } }
 
-// Where the pen is on the paper after each tick, from the ticket's words.
+// Where the pen should be on the paper after each tick. The path is centred and unstretched, and as
+// large as fits with its nib inside the margins.
 fn path_on_paper(figure: Figure, setup: Setup) -> List<Point> {
   var xs: List<Int> = [figure.start().x], ys: List<Int> = [figure.start().y]
   figure.run(position => {
@@ -126,14 +126,9 @@ fn closed_orbit(shifts: Str, x: i32, y: i32) -> ClosedOrbit {
   ClosedOrbit { tuning, start, period }
 }
 
-fn circles(layer: Layer) -> List<Circle> {
-  :circles(drawn) = layer.marks else panic("an ornament's layer is circles")
-  drawn
-}
-
 test "the snowflake's pen travels under 8 m" {
   [layer] = orbit_layers(closed_orbit("0-3,1-4", -32, -32), usual) else panic("it has one pen")
-  centres = circles(layer).map(circle => in_mm(circle.centre))
+  centres = layer.circles().map(circle => in_mm(circle.centre))
   var travel = 0.0
   for at in 1..centres.size { travel += centres[at - 1].distance_to(centres[at]) }
   expect centres.size == 2106 and travel < 8000.0
@@ -146,11 +141,11 @@ test "a lone state fills the margins" {
 }
 
 // The same circles, with the same pens and in the same order, at another size.
-fn resized(layers: [Layer], diameter: Diameter) -> List<Layer> {
+fn with_diameter(layers: [Layer], diameter: Diameter) -> List<Layer> {
   radius = rounded(1000.0 * F64(diameter) / 2.0)
   layers.map(layer => Layer {
     pen: layer.pen,
-    marks: :circles(circles(layer).map(circle => Circle { ..circle, radius })),
+    marks: :circles(layer.circles().map(circle => Circle { ..circle, radius })),
   })
 }
 
@@ -167,13 +162,15 @@ fn gap_of(drawn: [Circle], setup: Setup) -> Int {
 
 // Each centre's x and y in turn, from the paper's centre.
 fn offsets_of(layers: [Layer], sheet: Paper) -> List<F64> {
-  layers.flat_map(circles).flat_map(circle => [
+  layers.flat_map(Layer.circles).flat_map(circle => [
     F64(circle.centre.x - 500 * sheet.width),
     F64(circle.centre.y - 500 * sheet.height),
   ])
 }
 
-// Compares a plot with --dot and the same plot without, by the ticket's words.
+// Compares a plot with --dot and the same plot without. Only the diameters may differ, unless ink
+// would cross a margin. Then the centres move in by one factor, until the ink touches it. A dot is
+// refused just if it and the nib are wider than the room.
 fn check_dots(setup: Setup, plot: fn(Setup) -> List<Layer> fails Refusal) {
   diameter = setup.dot else return
   room = min(setup.paper.width, setup.paper.height) - 2 * setup.margin
@@ -183,16 +180,16 @@ fn check_dots(setup: Setup, plot: fn(Setup) -> List<Layer> fails Refusal) {
     return
   }
 
-  (unmoved, layers) = (resized(plot(Setup { ..setup, dot: none }), diameter), plot(setup))
-  if gap_of(unmoved.flat_map(circles), setup) >= 0 {
+  (unmoved, layers) = (with_diameter(plot(Setup { ..setup, dot: none }), diameter), plot(setup))
+  if gap_of(unmoved.flat_map(Layer.circles), setup) >= 0 {
     expect layers == unmoved
     return
   }
 
-  expect 0 <= gap_of(layers.flat_map(circles), setup) <= 10
-  expect layers == resized(layers, diameter)
-  expect layers.map(one => (one.pen, circles(one).size))
-    == unmoved.map(one => (one.pen, circles(one).size))
+  expect 0 <= gap_of(layers.flat_map(Layer.circles), setup) <= 10
+  expect layers == with_diameter(layers, diameter)
+  expect layers.map(one => (one.pen, one.circles().size))
+    == unmoved.map(one => (one.pen, one.circles().size))
 
   // One factor gives every coordinate, in order, to within a micron.
   var least = 0.0, most = 1.0
@@ -216,7 +213,7 @@ fn small_orbit(shifts: (u8, u8), x: i8, y: i8) -> ClosedOrbit {
 
 test "any small orbit is inside any margins" (shifts: (u8, u8), x: i8, y: i8, setup: Setup) {
   closed = small_orbit(shifts, x, y)
-  drawn = orbit_layers(closed, Setup { ..setup, dot: none }).flat_map(circles)
+  drawn = orbit_layers(closed, Setup { ..setup, dot: none }).flat_map(Layer.circles)
   expect drawn.size == closed.period
   expect drawn.all(circle => circle.radius > 0 and setup.holds(circle.centre, circle.radius))
   check_dots(setup, chosen => orbit_layers(closed, chosen))
@@ -242,7 +239,7 @@ test "a dot's ink may touch a margin, but not cross it" {
   lone = closed_orbit("31,31", 5, 5)
   sheet = each(Paper { width: 20, height: 99 }, Paper { width: 99, height: 20 })
   setup = Setup { paper: sheet, margin: 5, nib: 1, pens: 1, dot: 9 }
-  expect orbit_layers(lone, setup).flat_map(circles) is [Circle { radius: 4500, .. }]
+  expect orbit_layers(lone, setup).flat_map(Layer.circles) is [Circle { radius: 4500, .. }]
   expect orbit_layers(lone, Setup { ..setup, dot: 9.01 }) fails :large_dot(9)
 }
 
@@ -252,7 +249,7 @@ test "a huge hexagon takes any dot" {
 }
 
 test "the circles of a huge hexagon have a radius, and stay inside the margins" {
-  drawn = orbit_layers(closed_orbit("0,0", 2_000_000_000, 0), usual).flat_map(circles)
+  drawn = orbit_layers(closed_orbit("0,0", 2_000_000_000, 0), usual).flat_map(Layer.circles)
   expect drawn.size == 6 and drawn.all(one => one.radius == 1 and usual.holds(one.centre, 1))
 }
 
@@ -263,7 +260,7 @@ test "a million circles are allowed, and no more" {
 
 test "a gallery's grid is centred, and in reading order" {
   orbits = List.filled(5, closed_orbit("31,31", 5, 5))
-  drawn = gallery_layers(orbits, usual).flat_map(circles)
+  drawn = gallery_layers(orbits, usual).flat_map(Layer.circles)
   expect drawn.all(circle => circle.radius == 26_849)  // The cells are 60 mm.
   expect drawn.map(circle => (circle.centre.y, circle.centre.x)).sorted() == [
     (118_500, 45_000),
@@ -280,7 +277,7 @@ test "a dot that fits changes nothing in a gallery but the size of every circle"
   setup = Setup { ..usual, pens: 3 }
   diameter: Diameter = each(0.05, 0.61, 10)  // The last is larger than the first ornament's own.
   expect gallery_layers(orbits, Setup { ..setup, dot: diameter })
-    == resized(gallery_layers(orbits, setup), diameter)
+    == with_diameter(gallery_layers(orbits, setup), diameter)
 
   cramped = Setup { ..setup, paper: Paper { width: 100, height: 100 }, dot: 10 }
   check_dots(cramped, chosen => gallery_layers(orbits, chosen))
