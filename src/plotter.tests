@@ -5,6 +5,10 @@ import ./plain
 
 const usual = Setup { paper: a4, margin: 15, nib: 0.3, pens: 1 }
 
+fn in_mm(spot: Spot) -> Point { Point { x: F64(spot.x) / 1000.0, y: F64(spot.y) / 1000.0 } }
+
+// Figures.
+
 fn figure_of(recipe: Str) -> Figure {
   Figure { pendulums: plain.pendulums(recipe), turns: 1, half_life: 2 }
 }
@@ -13,8 +17,6 @@ fn corners(layer: Layer) -> List<Spot> {
   :stroke(spots) = layer.marks else panic("a figure's layer is a stroke")
   spots
 }
-
-fn in_mm(spot: Spot) -> Point { Point { x: F64(spot.x) / 1000.0, y: F64(spot.y) / 1000.0 } }
 
 // Where the pen should be on the paper after each tick. The path is centred and unstretched, and as
 // large as fits with its nib inside the margins.
@@ -120,6 +122,8 @@ test "the limit is on the width and the height, and not the diagonal" {
   expect is_drawn_still(figure) == (across == 16 and up == 16)
 }
 
+// Orbits and galleries.
+
 fn closed_orbit(shifts: Str, x: i32, y: i32) -> ClosedOrbit {
   (tuning, start) = (plain.tuned(shifts), State { x, y })
   :closed(period) = plain.fate(tuning, start, 100_000) else panic("a test's orbit closes")
@@ -139,6 +143,39 @@ test "a lone state fills the margins" {
   expect orbit_layers(closed_orbit("31,31", 5, 5), Setup { ..usual, pens: 8 })
     == [Layer { pen: 1, marks: :circles([ring]) }]
 }
+
+test "the circles of a huge hexagon have a radius, and stay inside the margins" {
+  drawn = orbit_layers(closed_orbit("0,0", 2_000_000_000, 0), usual).flat_map(Layer.circles)
+  expect drawn.size == 6 and drawn.all(one => one.radius == 1 and usual.holds(one.centre, 1))
+}
+
+test "a million circles are allowed, and no more" {
+  check_circles(1_000_000)
+  expect check_circles(1_000_001) fails :too_many_circles(1_000_001)
+}
+
+test "a gallery's grid is centred, and in reading order" {
+  orbits = List.filled(5, closed_orbit("31,31", 5, 5))
+  drawn = gallery_layers(orbits, usual).flat_map(Layer.circles)
+  expect drawn.all(circle => circle.radius == 26_849)  // The cells are 60 mm.
+  expect drawn.map(circle => (circle.centre.y, circle.centre.x)).sorted() == [
+    (118_500, 45_000),
+    (118_500, 105_000),
+    (118_500, 165_000),
+    (178_500, 45_000),
+    (178_500, 105_000),
+  ]
+  expect cells(5, usual).map(cell => (cell.middle.y, cell.middle.x)).is_sorted()
+}
+
+test "cells may be 10 mm, and no less" {
+  setup = Setup { ..usual, paper: Paper { width: 60, height: 50 } }
+  expect cells(6, setup).size == 6
+  expect cells(7, setup) fails :small_cells
+  expect cells(6, Setup { ..setup, paper: Paper { width: 59, height: 50 } }) fails :small_cells
+}
+
+// Circles with and without --dot.
 
 // The same circles, with the same pens and in the same order, at another size.
 fn with_diameter(layers: [Layer], diameter: Diameter) -> List<Layer> {
@@ -248,30 +285,6 @@ test "a huge hexagon takes any dot" {
   check_dots(Setup { ..usual, dot: each(0.05, 10) }, setup => orbit_layers(hexagon, setup))
 }
 
-test "the circles of a huge hexagon have a radius, and stay inside the margins" {
-  drawn = orbit_layers(closed_orbit("0,0", 2_000_000_000, 0), usual).flat_map(Layer.circles)
-  expect drawn.size == 6 and drawn.all(one => one.radius == 1 and usual.holds(one.centre, 1))
-}
-
-test "a million circles are allowed, and no more" {
-  check_circles(1_000_000)
-  expect check_circles(1_000_001) fails :too_many_circles(1_000_001)
-}
-
-test "a gallery's grid is centred, and in reading order" {
-  orbits = List.filled(5, closed_orbit("31,31", 5, 5))
-  drawn = gallery_layers(orbits, usual).flat_map(Layer.circles)
-  expect drawn.all(circle => circle.radius == 26_849)  // The cells are 60 mm.
-  expect drawn.map(circle => (circle.centre.y, circle.centre.x)).sorted() == [
-    (118_500, 45_000),
-    (118_500, 105_000),
-    (118_500, 165_000),
-    (178_500, 45_000),
-    (178_500, 105_000),
-  ]
-  expect cells(5, usual).map(cell => (cell.middle.y, cell.middle.x)).is_sorted()
-}
-
 test "a dot that fits changes nothing in a gallery but the size of every circle" {
   orbits = [closed_orbit("0-3,1-4", -8, -8), closed_orbit("0,0", 5, 0), closed_orbit("2,2", 0, 0)]
   setup = Setup { ..usual, pens: 3 }
@@ -281,11 +294,4 @@ test "a dot that fits changes nothing in a gallery but the size of every circle"
 
   cramped = Setup { ..setup, paper: Paper { width: 100, height: 100 }, dot: 10 }
   check_dots(cramped, chosen => gallery_layers(orbits, chosen))
-}
-
-test "cells may be 10 mm, and no less" {
-  setup = Setup { ..usual, paper: Paper { width: 60, height: 50 } }
-  expect cells(6, setup).size == 6
-  expect cells(7, setup) fails :small_cells
-  expect cells(6, Setup { ..setup, paper: Paper { width: 59, height: 50 } }) fails :small_cells
 }
