@@ -1,7 +1,8 @@
 #!/usr/bin/env python3
 """Checks the most memory that large hunts take."""
 import os
-import subprocess
+
+from measure import hunt
 
 # In MB. Each limit is about twice what the hunt takes.
 LIMITS = {
@@ -18,8 +19,5 @@ LIMITS = {
 os.sched_setaffinity(0, sorted(os.sched_getaffinity(0))[:4])
 
 for arguments, limit in LIMITS.items():
-    command = [os.environ["PROGRAM"], "hunt", "--size", "8", *arguments.split()]
-    child = subprocess.Popen(command, stdout=subprocess.DEVNULL)
-    _, status, usage = os.wait4(child.pid, 0)
-    megabytes = usage.ru_maxrss // 1024
-    assert status == 0 and megabytes <= limit, f"hunt {arguments}: {status=}, {megabytes} MB"
+    megabytes = hunt(arguments).megabytes
+    assert megabytes <= limit, f"hunt {arguments}: {megabytes} MB"

@@ -1,25 +1,16 @@
 #!/usr/bin/env python3
 """Checks that a sweep isn't far slower than the plain survey that it stands in for."""
-import os
 import random
-import subprocess
+
+from measure import hunt
 
 LEAST_SWEPT_BUDGET = 16_384  # With one step less, a hunt is a survey.
 
 
-def seconds(arguments, budget):
-    """The processor's time, which other scripts disturb less than they do the clock's."""
-    command = [os.environ["PROGRAM"], "hunt", "--size", "8", "-b", str(budget), *arguments.split()]
-    child = subprocess.Popen(command, stdout=subprocess.DEVNULL)
-    _, status, usage = os.wait4(child.pid, 0)
-    assert status == 0, f"hunt {arguments}: {status=}"
-    return usage.ru_utime + usage.ru_stime
-
-
 def check(arguments):
     # A sweep that gives way to a survey takes up to about five times as long.
-    survey = seconds(arguments, LEAST_SWEPT_BUDGET - 1)
-    sweep = seconds(arguments, LEAST_SWEPT_BUDGET)
+    survey = hunt(f"{arguments} -b {LEAST_SWEPT_BUDGET - 1}").seconds
+    sweep = hunt(f"{arguments} -b {LEAST_SWEPT_BUDGET}").seconds
     assert sweep <= 10 * survey + 0.5, f"hunt {arguments}: {sweep=:.2f} s, {survey=:.2f} s"
 
 
