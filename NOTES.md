@@ -18,7 +18,7 @@
 12. With `--dot`, every circle has exactly the diameter that I asked for, and the pen, order and place
     that it has without `--dot`. If that would break rule 10, all the centres move toward the paper's
     centre by one factor, until the outermost ink touches the margin. That factor may be 0. A gallery
-    moves as a whole, so an ornament's ink may reach into the next cell.
+    moves as a whole, and an ornament's ink may reach into the next cell.
 13. If I give `-o` and the command exits with 0, it has saved the last file that I named, unless I
     asked for `--help`. With nothing to draw, it prints its usual text, says on standard error that
     nothing was saved to that file, leaves any file as it was, and exits with 1.
